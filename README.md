@@ -1,0 +1,2 @@
+# tickid
+Typed, time-sortable identifiers that fit in 64 bits.

@@ -1,0 +1,3 @@
+// Typed, time-sortable identifiers that fit in 64 bits.
+
+pub module
