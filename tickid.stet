@@ -1,3 +1,14 @@
 // Typed, time-sortable identifiers that fit in 64 bits.
 
 pub module
+
+import ./id
+import ./layout
+
+pub type Id<Kind> = id.Id<Kind>
+
+pub type Layout = layout.Layout
+pub type Parts = layout.Parts
+pub type Field = layout.Field
+pub type BadLayout = layout.BadLayout
+pub type OutOfRange = layout.OutOfRange

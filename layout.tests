@@ -1,0 +1,81 @@
+type Order {}
+
+fn layout_of(time_bits: Int, worker_bits: Int, counter_bits: Int) -> Layout {
+  Layout.new(Moment.epoch(), time_bits, worker_bits, counter_bits)
+}
+
+test "the time is highest, then the worker, and then the counter" {
+  layout = layout_of(16, 8, 12)
+  parts = Parts { tick: 0xabcd, worker: 0x12, counter: 0x345 }
+  id = layout.pack<Order>(parts)
+  expect id.bits == 0xabcd_12_345 and layout.unpack(id) == parts
+}
+
+test "a layout that can't work is refused" {
+  expect layout_of(42, 11, 12) fails :too_many_bits(65)
+  expect layout_of(64, 0, 0) fails :bad_width(:time, 64)
+  expect layout_of(41, -1, 12) fails :bad_width(:worker, -1)
+  expect layout_of(41, 10, Int.max_value()) fails :bad_width(:counter, _)
+  expect Layout.new(Moment.epoch(), 41, 10, 12, each(0s, -1ms)) fails :tick_not_positive
+}
+
+test "a value that's too wide or negative is refused, and its field is named" {
+  layout = layout_of(4, 3, 2)
+  full = Parts { tick: 15, worker: 7, counter: 3 }
+  expect layout.pack<Order>(full).bits == 511
+  expect layout.pack<Order>(Parts { ..full, tick: 16 }) fails OutOfRange {
+    field: :time,
+    value: 16,
+    largest: 15,
+  }
+
+  expect layout.pack<Order>(Parts { ..full, worker: 8 }) fails OutOfRange {
+    field: :worker,
+    value: 8,
+    largest: 7,
+  }
+
+  expect layout.pack<Order>(Parts { ..full, counter: 4 }) fails OutOfRange {
+    field: :counter,
+    value: 4,
+    largest: 3,
+  }
+
+  expect layout.pack<Order>(Parts { ..full, worker: -1 }) fails OutOfRange {
+    field: :worker,
+    value: -1,
+    largest: 7,
+  }
+}
+
+test "an identifier with more bits than the layout doesn't unpack" {
+  layout = layout_of(4, 3, 2)
+  expect layout.unpack(Id<Order>.from_bits(each(512, 1 << 63, u64.max_value()))) is none
+}
+
+test "in every layout, the largest values fill exactly its bits" {
+  for time_bits in 0..=63 {
+    for worker_bits in 0..=min(63, 64 - time_bits) {
+      for counter_bits in 0..=min(63, 64 - time_bits - worker_bits) {
+        layout = layout_of(time_bits, worker_bits, counter_bits)
+        full = Parts {
+          tick: layout.largest(:time),
+          worker: layout.largest(:worker),
+          counter: layout.largest(:counter),
+        }
+
+        id = layout.pack<Order>(full)
+        expect i128(id.bits) == (i128(1) << (time_bits + worker_bits + counter_bits)) - 1
+        expect layout.unpack(id) == full
+      }
+    }
+  }
+}
+
+test "a refusal says what's allowed" {
+  expect "{BadLayout.bad_width(:time, 64)}" == "the time field can have 0 to 63 bits, not 64"
+  expect "{BadLayout.too_many_bits(65)}" == "the fields have 65 bits, and a word has only 64"
+  expect "{BadLayout.tick_not_positive}" == "a tick has to be longer than 0s"
+  expect "{OutOfRange { field: :worker, value: 8, largest: 7 }}"
+    == "the worker field holds 0 to 7, not 8"
+}
