@@ -117,6 +117,27 @@ pub fn Layout.unpack<Kind>(self, id: Id<Kind>) -> Parts? {
   Parts { tick: Int(tick), worker: Int(worker), counter: Int(counter) }
 }
 
+// Returns the tick that a moment is in. It's negative before the epoch, and may be too wide to
+// pack.
+pub fn Layout.tick_at(self, moment: Moment) -> Int {
+  claim @start_micros(result) <= moment.micros() < @start_micros(result + 1)
+
+  (moment.micros() - @epoch.micros()).floor_div(@tick_length.micros())
+}
+
+// Returns when a tick starts, or none if a Moment can't hold that, since a wide time field can
+// count further than a Moment's 18,000 years.
+pub fn Layout.start_of(self, tick: Int) -> Moment? {
+  claim (result is not none) == (-(1 << 59) <= @start_micros(tick) <= 1 << 59)
+  claim if result is some(start) { start.micros() == @start_micros(tick) }
+
+  since_epoch = try tick.checked_mul(@tick_length.micros())
+  Moment.checked_from_micros(try since_epoch.checked_add(@epoch.micros()))
+}
+
+// Returns the time that's embedded in an identifier, or none if `unpack` or `start_of` would.
+pub fn Layout.time_of<Kind>(self, id: Id<Kind>) -> Moment? { @start_of((try @unpack(id)).tick) }
+
 fn mask(width: Width) -> u64 { (u64(1) << width) - 1 }
 
 fn join(high: u64, low: u64, width: Width) -> u64 {
@@ -151,6 +172,10 @@ pub spec fn Layout.fits(self, parts: Parts) -> Bool {
 
 pub spec fn Layout.number(self, parts: Parts) -> Int {
   (parts.tick * @capacity(:worker) + parts.worker) * @capacity(:counter) + parts.counter
+}
+
+pub spec fn Layout.start_micros(self, tick: Int) -> Int {
+  @epoch.micros() + tick * @tick_length.micros()
 }
 
 // A number fits in the layout's bits exactly when its tick fits in the time field.

@@ -79,3 +79,31 @@ test "a refusal says what's allowed" {
   expect "{OutOfRange { field: :worker, value: 8, largest: 7 }}"
     == "the worker field holds 0 to 7, not 8"
 }
+
+test "a moment is in the tick that last started, even before the epoch" {
+  epoch = Moment.from_seconds(1000) + 3ms
+  layout = Layout.new(epoch, 41, 10, 12, 10ms)
+  expect layout.tick_at(epoch) == 0 and layout.tick_at(epoch + 9999us) == 0
+  expect layout.tick_at(epoch + 10ms) == 1 and layout.tick_at(epoch - 1us) == -1
+  expect layout.start_of(7) == epoch + 70ms
+}
+
+test "an identifier's time is the start of its tick" {
+  layout = layout_of(41, 10, 12)
+  id = layout.pack<Order>(Parts { tick: 1500, worker: 9, counter: 4 })
+  expect layout.time_of(id) == Moment.from_ms(1500)
+  expect layout.time_of(Id<Order>.from_bits(1 << 63)) is none
+}
+
+test "a time that a Moment can't hold isn't given as one that it can" {
+  layout = layout_of(63, 0, 0)
+  expect layout.time_of(Id<Order>.from_bits(each(1 << 50, (1 << 63) - 1))) is none
+}
+
+// The example in Discord's API reference, whose worker field is split into 5 bits and 5 more.
+test "a snowflake from another system unpacks as it does there" {
+  layout = Layout.new(Moment.from_ms(1_420_070_400_000), 42, 10, 12)
+  id = Id<Order>.from_bits(175_928_847_299_117_063)
+  expect layout.unpack(id) == Parts { tick: 41_944_705_796, worker: 1 << 5, counter: 7 }
+  expect layout.time_of(id) == Moment.from_ms(1_462_015_105_796)
+}
