@@ -96,6 +96,9 @@ internal fn Layout.check(self, field: Field, value: Int) fails OutOfRange {
 pub fn Layout.pack<Kind>(self, parts: Parts) -> Id<Kind> fails OutOfRange {
   claim succeeds == @fits(parts)
   claim if succeeds { result.bits == @number(parts) }
+  claim if succeeds { @unpack(result) == parts } by {
+    if @unpack(result) is some(unpacked) { @number_keeps_order(parts, unpacked) }
+  }
 
   @check(:time, parts.tick)
   @check(:worker, parts.worker)
@@ -176,6 +179,16 @@ pub spec fn Layout.number(self, parts: Parts) -> Int {
 
 pub spec fn Layout.start_micros(self, tick: Int) -> Int {
   @epoch.micros() + tick * @tick_length.micros()
+}
+
+pub proof fn Layout.number_keeps_order(self, a: Parts, b: Parts) {
+  require @fits(a), @fits(b)
+  claim (@number(a) < @number(b)) == (a < b)
+  claim (@number(a) == @number(b)) == (a == b)
+
+  spec workers = @capacity(:worker)
+  scaling_keeps_order(a.tick, b.tick, workers)
+  scaling_keeps_order(a.tick * workers + a.worker, b.tick * workers + b.worker, @capacity(:counter))
 }
 
 // A number fits in the layout's bits exactly when its tick fits in the time field.

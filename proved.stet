@@ -1,5 +1,5 @@
 // The package's rules that compare several calls. Users can't import this file.
-import ./tickid { Id, Layout, Parts }
+import ./tickid { Generator, Id, Layout, Parts }
 
 pub type Order {}
 
@@ -17,4 +17,41 @@ pub proof fn packing_keeps_order(layout: Layout, a: Parts, b: Parts) {
   require layout.fits(a), layout.fits(b)
   claim (layout.pack<Order>(a) < layout.pack<Order>(b))
     == ((a.tick, a.worker, a.counter) < (b.tick, b.worker, b.counter))
+}
+
+// This holds for generators in any state, so it covers every identifier that the two ever issue.
+pub proof fn workers_never_collide(
+  a: Generator<Order>,
+  b: Generator<Order>,
+  a_now: Moment,
+  b_now: Moment,
+) {
+  require a.layout == b.layout, a.worker != b.worker
+  claim if a.next(a_now) returns from_a and b.next(b_now) returns from_b { from_a.0 != from_b.0 }
+}
+
+// Issues an identifier for each of a clock's readings, which can be in any order.
+pub fn issue_all(edit generator: Generator<Order>, readings: [Moment]) -> List<Id<Order>> {
+  claim every j in 0..result.size {
+    every i in 0..j { result[i] < result[j] }
+  }
+
+  var ids = List<Id<Order>>()
+  for now in readings {
+    invariant every id in ids {
+      generator.last is some(last) and id.bits <= generator.layout.number(last)
+    }
+
+    invariant every j in 0..ids.size {
+      every i in 0..j { ids[i] < ids[j] }
+    }
+
+    spec before = generator.last
+    ids.push(generator.issue(now) catch _ { continue })
+    proof if before is some(earlier) and generator.last is some(later) {
+      generator.layout.number_keeps_order(earlier, later)
+    }
+  }
+
+  ids
 }

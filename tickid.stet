@@ -2,6 +2,7 @@
 
 pub module
 
+import ./generator
 import ./id
 import ./layout
 
@@ -12,3 +13,6 @@ pub type Parts = layout.Parts
 pub type Field = layout.Field
 pub type BadLayout = layout.BadLayout
 pub type OutOfRange = layout.OutOfRange
+
+pub type Generator<Kind> = generator.Generator<Kind>
+pub type Refusal = generator.Refusal
