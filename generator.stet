@@ -31,7 +31,21 @@ Refusal is Shown {
   }
 }
 
-// Starts a worker that has never issued an identifier of this kind.
+// Why an identifier can't be a worker's last. Resuming from it could repeat the worker's real ones.
+pub type BadResume =
+  | outside_layout     // It has more bits than the layout.
+  | other_worker(Int)  // It was issued by the worker with this number.
+
+BadResume is Shown {
+  fn text(self) -> Text {
+    match self {
+      :outside_layout => "the last identifier has more bits than the layout"
+      :other_worker(worker) => "the last identifier belongs to worker {worker}"
+    }
+  }
+}
+
+// Starts a worker that has never issued an identifier of this kind. After a restart, use `resume`.
 pub fn Generator.new(layout: Layout, worker: Int) -> Generator<Kind> fails OutOfRange {
   claim succeeds == (0 <= worker < layout.capacity(:worker))
   claim if succeeds {
@@ -40,6 +54,19 @@ pub fn Generator.new(layout: Layout, worker: Int) -> Generator<Kind> fails OutOf
 
   layout.check(:worker, worker)
   Generator { layout, worker, last: none }
+}
+
+// Starts a worker again, from the last identifier of this kind that it issued.
+pub fn Generator.resume(layout: Layout, worker: Int, last: Id<Kind>) -> Generator<Kind>
+    fails BadResume {
+  claim succeeds == (layout.unpack(last) is some(parts) and parts.worker == worker)
+  claim if succeeds {
+    result.layout == layout and result.worker == worker and result.last == layout.unpack(last)
+  }
+
+  parts = layout.unpack(last) else fail :outside_layout
+  if parts.worker != worker { fail :other_worker(parts.worker) }
+  Generator { layout, worker, last: parts }
 }
 
 // Returns an identifier, and the generator to use for the next one. If the clock has stepped back,

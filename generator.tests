@@ -73,3 +73,17 @@ test "a refusal says what's wrong" {
   expect "{Refusal.before_epoch}" == "the clock is before the layout's epoch"
   expect "{Refusal.out_of_time}" == "the time is too late for the layout's time field"
 }
+
+test "a worker that restarts with its clock behind carries on from its last identifier" {
+  (last, _) = Generator<Order>.new(small, 2).next(epoch + 9ms)
+  var orders = Generator<Order>.resume(small, 2, last)
+  expect issue_at(edit orders, [1, 1, 1, 1]) == [(9, 1), (9, 2), (9, 3), (10, 0)]
+}
+
+test "a worker can't resume from an identifier that isn't its own" {
+  (last, _) = Generator<Order>.new(small, 2).next(epoch)
+  expect Generator<Order>.resume(small, each(1, 6, -1), last) fails :other_worker(2)
+  expect Generator<Order>.resume(small, 0, Id.from_bits(256)) fails :outside_layout
+  expect "{BadResume.other_worker(2)}" == "the last identifier belongs to worker 2"
+  expect "{BadResume.outside_layout}" == "the last identifier has more bits than the layout"
+}

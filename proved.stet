@@ -55,3 +55,22 @@ pub fn issue_all(edit generator: Generator<Order>, readings: [Moment]) -> List<I
 
   ids
 }
+
+pub proof fn a_restart_loses_nothing(generator: Generator<Order>, now: Moment) {
+  claim if generator.next(now) returns issued {
+    Generator<Order>.resume(generator.layout, generator.worker, issued.0) == issued.1
+  }
+}
+
+// The last identifier may be from anywhere, and the clock may have gone back during the restart.
+pub proof fn a_resumed_worker_never_goes_back(
+  layout: Layout,
+  worker: Int,
+  last: Id<Order>,
+  now: Moment,
+) {
+  claim if Generator<Order>.resume(layout, worker, last) returns resumed
+      and resumed.next(now) returns issued {
+    last < issued.0
+  }
+}

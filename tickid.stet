@@ -16,3 +16,4 @@ pub type OutOfRange = layout.OutOfRange
 
 pub type Generator<Kind> = generator.Generator<Kind>
 pub type Refusal = generator.Refusal
+pub type BadResume = generator.BadResume
