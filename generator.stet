@@ -5,11 +5,15 @@ must not panic
 import ./id { Id }
 import ./layout { Layout, OutOfRange, Parts }
 
+// How far ahead of the clock a borrowed tick may start. At 0s, a generator never borrows.
+pub type Lead = Duration where it >= 0s
+
 // All that a generator remembers is what its last identifier held. It's a plain value, so a copy
 // would issue the same identifiers again. Keep just one for each worker and kind.
 pub type Generator<Kind> {
   pub readonly layout: Layout,
   pub readonly worker: Int,
+  pub readonly max_lead: Lead?,
   pub readonly last: Parts?,
 }
   claim 0 <= @worker < @layout.capacity(:worker)
@@ -20,13 +24,16 @@ Generator is Equal
 // Why a generator couldn't issue an identifier.
 pub type Refusal =
   | before_epoch  // The clock is before the epoch, and there's no last tick to carry on from.
-  | out_of_time   // The clock's tick, or the one that would be borrowed, is too wide for its field.
+  | out_of_time  // The clock's tick, or the one to borrow, is past the end of the layout's time.
+  | too_far_ahead(retry_at: Moment)  // The counter is full, and to borrow would exceed max_lead.
 
 Refusal is Shown {
   fn text(self) -> Text {
     match self {
       :before_epoch => "the clock is before the layout's epoch"
       :out_of_time => "the time is too late for the layout's time field"
+      :too_far_ahead(retry_at) =>
+        "the counter is full, and max_lead allows no borrowing until {retry_at}"
     }
   }
 }
@@ -46,36 +53,37 @@ BadResume is Shown {
 }
 
 // Starts a worker that has never issued an identifier of this kind. After a restart, use `resume`.
-pub fn Generator.new(layout: Layout, worker: Int) -> Generator<Kind> fails OutOfRange {
+pub fn Generator.new(layout: Layout, worker: Int, max_lead: Lead? = none) -> Generator<Kind>
+    fails OutOfRange {
   claim succeeds == (0 <= worker < layout.capacity(:worker))
-  claim if succeeds {
-    result.layout == layout and result.worker == worker and result.last is none
-  }
+  claim if succeeds { result == Generator { layout, worker, max_lead, last: none } }
 
   layout.check(:worker, worker)
-  Generator { layout, worker, last: none }
+  Generator { layout, worker, max_lead, last: none }
 }
 
 // Starts a worker again, from the last identifier of this kind that it issued.
-pub fn Generator.resume(layout: Layout, worker: Int, last: Id<Kind>) -> Generator<Kind>
-    fails BadResume {
+pub fn Generator.resume(
+  layout: Layout,
+  worker: Int,
+  last: Id<Kind>,
+  max_lead: Lead? = none,
+) -> Generator<Kind> fails BadResume {
   claim succeeds == (layout.unpack(last) is some(parts) and parts.worker == worker)
   claim if succeeds {
-    result.layout == layout and result.worker == worker and result.last == layout.unpack(last)
+    result == Generator { layout, worker, max_lead, last: layout.unpack(last) }
   }
 
   parts = layout.unpack(last) else fail :outside_layout
   if parts.worker != worker { fail :other_worker(parts.worker) }
-  Generator { layout, worker, last: parts }
+  Generator { layout, worker, max_lead, last: parts }
 }
 
 // Returns an identifier, and the generator to use for the next one. If the clock has stepped back,
 // it carries on from its last tick, and if that tick's counter is full, it borrows the next tick.
 pub fn Generator.next(self, now: Moment) -> (Id<Kind>, Generator<Kind>) fails Refusal {
   claim if succeeds {
-    result.1.layout == @layout
-      and result.1.worker == @worker
-      and result.1.last == @layout.unpack(result.0)
+    result.1 == Generator { ..self, last: @layout.unpack(result.0) }
   }
 
   // The identifier is the least that would do, so its time runs no further ahead than it has to.
@@ -87,7 +95,25 @@ pub fn Generator.next(self, now: Moment) -> (Id<Kind>, Generator<Kind>) fails Re
 
   claim (fails :before_epoch) == (@last is none and now < @layout.epoch)
   claim if fails :out_of_time {
-    every parts: Parts { not @would_do(parts, now) }
+    (every parts: Parts { not @would_do(parts, now) })
+      or (@max_lead is not none
+        and @must_borrow(now)
+        and @last is some(last)
+        and @layout.start_of(last.tick + 1) is none)
+  }
+
+  // The limit is kept, and refuses nothing but a borrow that would exceed it.
+  claim if succeeds and @max_lead is some(lead) and result.1.last is some(parts) {
+    @layout.start_micros(parts.tick) <= now.micros() + lead.micros()
+      or (@last is some(last) and parts.tick == last.tick)
+  }
+
+  claim if fails :too_far_ahead(retry_at) {
+    @must_borrow(now)
+      and now < retry_at
+      and @max_lead is some(lead)
+      and @last is some(last)
+      and retry_at.micros() + lead.micros() == @layout.start_micros(last.tick + 1)
   }
 
   parts = @next_parts(now)
@@ -114,12 +140,30 @@ fn Generator.next_parts(self, now: Moment) -> Parts fails Refusal {
       return Parts { ..last, counter: last.counter + 1 }
     }
 
-    borrowed = last.tick.checked_add(1) else fail :out_of_time
-    return Parts { ..last, tick: borrowed, counter: 0 }
+    return Parts { ..last, tick: @borrow_after(last.tick, now), counter: 0 }
   }
 
   if clock_tick < 0 { fail :before_epoch }
   Parts { tick: clock_tick, worker: @worker, counter: 0 }
+}
+
+// Returns the tick that follows a full one, if the generator may use it yet.
+fn Generator.borrow_after(self, full_tick: Int, now: Moment) -> Int fails Refusal {
+  if full_tick >= @layout.largest(:time) { fail :out_of_time }
+  tick = full_tick + 1
+  max_lead = @max_lead else return tick
+
+  // No clock ever reaches a tick that a Moment can't hold, so there's no time to retry at.
+  start = @layout.start_of(tick) else fail :out_of_time
+  if start - now > max_lead { fail :too_far_ahead(start - max_lead) }
+  tick
+}
+
+// Whether the last tick's counter is full, and the clock hasn't passed that tick.
+pub spec fn Generator.must_borrow(self, now: Moment) -> Bool {
+  @last is some(last)
+    and last.counter == @layout.capacity(:counter) - 1
+    and @layout.tick_at(now) <= last.tick
 }
 
 // Whether an identifier is this worker's, comes after its last, and isn't dated before the clock.

@@ -66,12 +66,14 @@ test "borrowing ends with the time field, and doesn't wrap around" {
 test "the widest time field doesn't overflow" {
   layout = Layout.new(epoch, 63, 1, 0)
   last = Parts { tick: Int.max_value(), worker: 1, counter: 0 }
-  expect Generator<Order> { layout, worker: 1, last }.next(epoch) fails :out_of_time
+  expect Generator<Order> { layout, worker: 1, max_lead: none, last }.next(epoch) fails :out_of_time
 }
 
 test "a refusal says what's wrong" {
   expect "{Refusal.before_epoch}" == "the clock is before the layout's epoch"
   expect "{Refusal.out_of_time}" == "the time is too late for the layout's time field"
+  expect "{Refusal.too_far_ahead(Moment.epoch())}"
+    == "the counter is full, and max_lead allows no borrowing until 1970-01-01T00:00:00.000Z"
 }
 
 test "a worker that restarts with its clock behind carries on from its last identifier" {
@@ -86,4 +88,25 @@ test "a worker can't resume from an identifier that isn't its own" {
   expect Generator<Order>.resume(small, 0, Id.from_bits(256)) fails :outside_layout
   expect "{BadResume.other_worker(2)}" == "the last identifier belongs to worker 2"
   expect "{BadResume.outside_layout}" == "the last identifier has more bits than the layout"
+}
+
+test "a limit refuses a borrow until the clock is close enough, and says when that is" {
+  var orders = Generator<Order>.new(small, 0, max_lead: 2ms)
+  expect issue_at(edit orders, [0; 12]).last() == (2, 3)
+  expect orders.issue(epoch) fails :too_far_ahead(retry_at) and retry_at == epoch + 1ms
+  expect orders.issue(epoch + 999us) fails :too_far_ahead(_)
+  expect issue_at(edit orders, [1]) == [(3, 0)]
+}
+
+test "a limit of zero never borrows, but still uses up the last tick when the clock steps back" {
+  var orders = Generator<Order>.new(small, 0, max_lead: 0s)
+  expect issue_at(edit orders, [9, 1, 1, 1]) == [(9, 0), (9, 1), (9, 2), (9, 3)]
+  expect orders.issue(epoch + 9ms) fails :too_far_ahead(retry_at) and retry_at == epoch + 10ms
+}
+
+test "a worker isn't told to wait for a tick that will never come" {
+  expect Generator<Order>.resume(small, 3, Id.from_bits(255), 0s).next(epoch) fails :out_of_time
+
+  wide = Layout.new(epoch, 63, 0, 0)
+  expect Generator<Order>.resume(wide, 0, Id.from_bits(1 << 60), 1s).next(epoch) fails :out_of_time
 }

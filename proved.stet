@@ -1,5 +1,5 @@
 // The package's rules that compare several calls. Users can't import this file.
-import ./tickid { Generator, Id, Layout, Parts }
+import ./tickid { Generator, Id, Layout, Lead, Parts }
 
 pub type Order {}
 
@@ -58,7 +58,8 @@ pub fn issue_all(edit generator: Generator<Order>, readings: [Moment]) -> List<I
 
 pub proof fn a_restart_loses_nothing(generator: Generator<Order>, now: Moment) {
   claim if generator.next(now) returns issued {
-    Generator<Order>.resume(generator.layout, generator.worker, issued.0) == issued.1
+    Generator<Order>.resume(generator.layout, generator.worker, issued.0, generator.max_lead)
+      == issued.1
   }
 }
 
@@ -67,10 +68,15 @@ pub proof fn a_resumed_worker_never_goes_back(
   layout: Layout,
   worker: Int,
   last: Id<Order>,
+  max_lead: Lead?,
   now: Moment,
 ) {
-  claim if Generator<Order>.resume(layout, worker, last) returns resumed
+  claim if Generator<Order>.resume(layout, worker, last, max_lead) returns resumed
       and resumed.next(now) returns issued {
     last < issued.0
   }
+}
+
+pub proof fn waiting_ends_a_refusal(generator: Generator<Order>, now: Moment) {
+  claim if generator.next(now) fails :too_far_ahead(retry_at) { generator.next(retry_at) succeeds }
 }

@@ -17,3 +17,4 @@ pub type OutOfRange = layout.OutOfRange
 pub type Generator<Kind> = generator.Generator<Kind>
 pub type Refusal = generator.Refusal
 pub type BadResume = generator.BadResume
+pub type Lead = generator.Lead

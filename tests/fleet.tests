@@ -1,5 +1,5 @@
 // Runs a fleet of workers, each with its own unsteady clock, beside a model of the spec.
-import tickid { Generator, Id, Layout }
+import tickid { Generator, Id, Layout, Lead }
 
 type Reading {}
 
@@ -7,6 +7,7 @@ type Reading {}
 type Bits = Int where 0 <= it <= 3
 type Worker = Int where 0 <= it <= 3
 type Shift = Int where -25 <= it <= 25
+type LeadMs = Int where 0 <= it <= 25
 type Count = Int where 1 <= it <= 12
 type Step = burst(Worker, Count) | move_clock(Worker, Shift) | restart(Worker)
 
@@ -15,7 +16,7 @@ const tick_ms = 10
 const workers = 4
 
 // The model keeps every identifier that a worker issued, as its tick and its counter.
-data Model { ticks: Int, counters: Int, issued: List<(Int, Int)> = [] }
+data Model { ticks: Int, counters: Int, lead_ms: LeadMs?, issued: List<(Int, Int)> = [] }
 
 // Takes the first free counter, from the later of the clock's tick and the last one that was used.
 fn Model.issue(edit self, clock_ms: Int) -> (Int, Int)? {
@@ -25,6 +26,11 @@ fn Model.issue(edit self, clock_ms: Int) -> (Int, Int)? {
     if has_ended or @issued.any(earlier => earlier.0 > tick) { continue }
     for counter in 0..@counters {
       if @issued.has((tick, counter)) { continue }
+      is_new_tick = not @issued.any(earlier => earlier.0 == tick)
+      if is_new_tick and @lead_ms is some(lead) and epoch_ms + tick * tick_ms > clock_ms + lead {
+        return none
+      }
+
       @issued.push((tick, counter))
       return (tick, counter)
     }
@@ -53,13 +59,19 @@ fn Node.issue(edit self) -> Id<Reading>? {
 test "a fleet follows the model, and never repeats an identifier" (
   time_bits: Bits,
   counter_bits: Bits,
+  lead_ms: LeadMs?,
   steps: List<Step>,
 ) {
   layout = Layout.new(Moment.from_ms(epoch_ms), time_bits, 2, counter_bits, tick_ms * 1ms)
-  model = Model { ticks: 1 << time_bits, counters: 1 << counter_bits }
+  model = Model { ticks: 1 << time_bits, counters: 1 << counter_bits, lead_ms }
+  max_lead = lead_ms.map(ms => Lead(ms * 1ms))
   var nodes = List<Node>(), seen = Set<Id<Reading>>()
   for worker in 0..workers {
-    nodes.push(Node { generator: Generator.new(layout, worker), model, clock_ms: epoch_ms })
+    nodes.push(Node {
+      generator: Generator.new(layout, worker, max_lead),
+      model,
+      clock_ms: epoch_ms,
+    })
   }
 
   for step in steps {
@@ -71,7 +83,7 @@ test "a fleet follows the model, and never repeats an identifier" (
       }
       :move_clock(worker, shift) => nodes[worker].clock_ms += shift
       :restart(worker) => if nodes[worker].last is some(last) {
-        nodes[worker].generator = Generator.resume(layout, worker, last)
+        nodes[worker].generator = Generator.resume(layout, worker, last, max_lead)
       }
     }
   }
