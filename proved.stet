@@ -1,4 +1,5 @@
 // The package's rules that compare several calls. Users can't import this file.
+import ./base32
 import ./tickid { Generator, Id, Layout, Lead, Parts }
 
 pub type Order {}
@@ -79,4 +80,16 @@ pub proof fn a_resumed_worker_never_goes_back(
 
 pub proof fn waiting_ends_a_refusal(generator: Generator<Order>, now: Moment) {
   claim if generator.next(now) fails :too_far_ahead(retry_at) { generator.next(retry_at) succeeds }
+}
+
+pub proof fn text_reads_back(id: Id<Order>) {
+  claim Id<Order>.parse(id.text()) == id
+
+  base32.reads_back(id.bits)
+}
+
+pub proof fn text_sorts_as_identifiers_do(a: Id<Order>, b: Id<Order>) {
+  claim (a.text() < b.text()) == (a < b)
+
+  base32.keeps_order(a.bits, b.bits)
 }
