@@ -3,8 +3,13 @@
 
 must not panic
 
+import arrays
+
 const size = 13
 const alphabet = "0123456789ABCDEFGHJKMNPQRSTVWXYZ"
+
+// Looking a character up is several times faster than the branches in value_of.
+const values: [u8?; 256] = arrays.filled_by(c => value_of(u8(c)))
 
 pub fn encode(word: u64) -> Text {
   claim result.size == size
@@ -29,9 +34,16 @@ pub fn decode(text: Str) -> u64? {
 
   if text.size != size { return none }
   var word: u64 = 0
-  for c in text.bytes {
+  for at, c in text.bytes {
+    invariant every i in 0..at {
+      value_of(text[i]) is some(value) and value == (word >> (5 * (at - 1 - i))) & 31
+    }
+
+    invariant word < 1 << (5 * at)
+
+    proof table_is_right(c)
     if word >> 59 != 0 { return none }
-    word = (word << 5) | try value_of(c)
+    word = (word << 5) | try values[c]
   }
 
   word
@@ -59,6 +71,8 @@ fn value_of(c: u8) -> u8? {
     else => none
   }
 }
+
+proof fn table_is_right(c: u8) { claim values[c] == value_of(c) }
 
 pub proof fn reads_back(word: u64) {
   claim decode(encode(word)) == word
