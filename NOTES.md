@@ -11,3 +11,10 @@
 5. A value that's too wide for its field is refused, and a refusal changes nothing.
 6. An identifier's text reads back as that identifier, and texts sort as their identifiers do.
 7. An order's identifier can't be passed as a customer's.
+
+## Other rules
+- Ticks are counted from the layout's epoch, and not from 1970, so an epoch needn't be a whole number of ticks.
+- A clock that's past the end of the time field is refused even if the last tick has room left. One that's before the epoch counts as a step back, once the worker has issued anything.
+- `max_lead` limits only borrowing. After a step back of any size, what's left of the last tick's counter is still used.
+- `unpack` and `time_of` return none for an identifier that's wider than the layout. `time_of` and `start_of` return none for a time that a Moment can't hold.
+- `parse` accepts no spaces, hyphens or missing zeros, and no number above 64 bits.

@@ -1,2 +1,87 @@
 # tickid
-Typed, time-sortable identifiers that fit in 64 bits.
+Typed, time-sortable identifiers that fit in 64 bits, for record keys in a sharded shop or for labelling readings on sensors that are offline. Workers never have to talk to each other, and each one's identifiers keep increasing through bursts, backward clock steps and restarts. The package reads no clock and saves nothing: you pass the time in.
+
+## Getting started
+Add this folder to your project with `stet add DIR local/tickid`, and then:
+
+```stet
+import local/tickid { Generator, Id, Layout }
+
+type Order {}  // A marker, so that an Id<Order> can't be passed as an Id<Customer>.
+
+// 69 years of milliseconds from the start of 2027, 1,024 workers, and 4,096 keys in each tick.
+const epoch = Moment.from_seconds(1_798_761_600)
+const layout = Layout.new(epoch, time_bits: 41, worker_bits: 10, counter_bits: 12)
+
+// `newest` is the last key that this worker issued, or none the first time that it ever runs.
+fn start(worker: Int, newest: Id<Order>?) -> Generator<Order> {
+  match newest {
+    some(last) => Generator.resume(layout, worker, last)
+    none => Generator.new(layout, worker)
+  }
+}
+
+fn main() {
+  var orders = start(worker: 7, newest: none)
+  first = orders.issue(Clock.now())
+  second = orders.issue(Clock.now() - 1h)  // The clock steps back.
+
+  orders = start(worker: 7, newest: second)  // The worker restarts.
+  third = orders.issue(Clock.now())
+  Console.print("{first} < {second} < {third}")
+}
+```
+
+demo/main.stet is a longer program, which prints what each of its keys holds.
+
+## What you have to do
+- **Give each worker its own number,** and use one layout for as long as its identifiers are kept.
+- **Keep one generator for each worker and kind.** It's a plain value, so a copy, or an old one that you use again, repeats identifiers. Give tasks their own worker numbers, or keep their generator in a shared type.
+- **Save each identifier before anyone else sees it, and resume from the last.** Embedded times can run ahead of the clock, so `Generator.new` isn't safe after a restart, even with a good clock. If you resume from a table's newest row, don't delete that row.
+- **Don't use an identifier as a secret.** It's easy to guess, and shows its time and its worker.
+
+## The calls
+| Call | What it does |
+|-|-|
+| `Layout.new(epoch, time_bits, worker_bits, counter_bits, tick_length = 1ms)` | Divides a word. Each field has 0 to 63 bits, and together they have at most 64. Stay within 63 for a signed database column. |
+| `Generator<Kind>.new(layout, worker, max_lead = none)` | Starts a worker for the first time. |
+| `Generator<Kind>.resume(layout, worker, last, max_lead = none)` | Starts it again. It refuses an identifier that's another worker's, or wider than the layout. |
+| `generator.next(now)` | Returns an identifier and the next generator. |
+| `generator.issue(now)` | Does the same, but updates the generator in place. |
+| `layout.pack<Kind>(parts)`, `layout.unpack(id)` | Convert between an identifier and its `Parts { tick, worker, counter }`. |
+| `layout.time_of(id)` | Returns the start of the identifier's tick. |
+| `layout.tick_at(moment)`, `layout.start_of(tick)` | Convert between moments and ticks. To scan keys from a time on, pack its tick with a worker and a counter of 0. |
+| `layout.largest(field)` | Returns the most that `:time`, `:worker` or `:counter` holds. |
+| `id.bits`, `Id<Kind>.from_bits(n)` | Convert to and from a u64. |
+| `id.text()` or `"{id}"`, `Id<Kind>.parse(text)` | Convert to and from text. |
+
+Identifiers work with `==` and `<`, and as keys of a Map or a Set. They sort by time, then worker, and then counter. Issuing one takes about 5 ns, and writing or reading its text about 10 ns.
+
+**The text** is 13 digits of Crockford's base 32, such as `0000054SE0404`, and sorts byte by byte as the identifiers do. JSON uses it too. It's written in upper case, and `parse` also takes lower case, O for 0, and I or L for 1. Neither the text nor the number records the kind or the layout.
+
+**Borrowing.** When the clock steps back, a generator carries on from its last tick, and when that tick's counter is full, it borrows the next. There's no limit on that unless you set `max_lead`, and then it won't borrow a tick that starts more than that long after `now`. A clock that wrongly jumps forward is believed, so embedded times stay ahead until real time catches up.
+
+| `next` and `issue` fail with | When |
+|-|-|
+| `:before_epoch` | The clock is before the epoch, and the worker has issued nothing to carry on from. |
+| `:out_of_time` | The clock's tick, or the one to borrow, is too wide for the time field. |
+| `:too_far_ahead(retry_at)` | Borrowing would exceed `max_lead`. Try again at `retry_at`. |
+
+## What's proved
+These hold for every layout and every clock reading. The proofs use one marker type, which the code never looks at. The rules that compare several calls are in proved.stet.
+- Under one layout, workers with different numbers never issue the same identifier.
+- A generator's identifiers strictly increase. Each is the least one of that worker's that follows the last and isn't in a tick before the clock's.
+- Resuming from the last identifier with the same settings gives exactly the generator that `next` returned with it. Whatever a worker resumes from, its next identifier is greater.
+- Unpacking undoes packing, packing undoes unpacking, and identifiers sort as their parts do.
+- A layout, a worker number or a part is refused exactly when it's out of range.
+- A generator refuses only for the reasons in the table above, or, under `max_lead`, because the tick to borrow starts later than any Moment. A refusal leaves it as it was.
+- Under `max_lead`, no new tick starts more than that long after the clock, and a call at `retry_at` succeeds.
+- `tick_at` and `start_of` are exact.
+- An identifier's text reads back as that identifier, and texts sort as their identifiers do.
+- The package's code doesn't panic. But a negative `max_lead` is the caller's mistake, and is stopped by its type, at run time if need be.
+
+The compiler refuses one kind's identifier in place of another's.
+
+## What's only tested
+- `time_of`, JSON, which other spellings `parse` accepts, and the details and wording of failures.
+- A fleet with unsteady clocks and restarts is also compared with a plain model, and the layout above is run through a burst of a million identifiers.
