@@ -78,9 +78,6 @@ pub proof fn reads_back(word: u64) {
   claim decode(encode(word)) == word
 
   spec text = encode(word)
-  prove every value in 0..32 { value_of(alphabet[value]) == u8(value) }
-  prove every at in 0..size { value_of(text[at]) == digit(word, at) }
-  prove digit(word, 0) < 16
   if decode(text) is some(decoded) { digits_decide(word, decoded) }
 }
 

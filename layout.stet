@@ -185,10 +185,6 @@ pub proof fn Layout.number_keeps_order(self, a: Parts, b: Parts) {
   require @fits(a), @fits(b)
   claim (@number(a) < @number(b)) == (a < b)
   claim (@number(a) == @number(b)) == (a == b)
-
-  spec workers = @capacity(:worker)
-  scaling_keeps_order(a.tick, b.tick, workers)
-  scaling_keeps_order(a.tick * workers + a.worker, b.tick * workers + b.worker, @capacity(:counter))
 }
 
 // A number fits in the layout's bits exactly when its tick fits in the time field.
@@ -202,7 +198,5 @@ proof fn bounds_of_number(layout: Layout, tick: Int, worker: Int, counter: Int) 
     == (upper * layout.capacity(:counter) + counter < 1 << (upper_bits + layout.counter_bits))
 
   shift_of_sum(layout.time_bits, layout.worker_bits)
-  shift_of_sum(upper_bits, layout.counter_bits)
-  scaling_keeps_order(tick, layout.capacity(:time), layout.capacity(:worker))
   scaling_keeps_order(upper, 1 << upper_bits, layout.capacity(:counter))
 }

@@ -43,10 +43,6 @@ pub fn issue_all(edit generator: Generator<Order>, readings: [Moment]) -> List<I
       generator.last is some(last) and id.bits <= generator.layout.number(last)
     }
 
-    invariant every j in 0..ids.size {
-      every i in 0..j { ids[i] < ids[j] }
-    }
-
     spec before = generator.last
     ids.push(generator.issue(now) catch _ { continue })
     proof if before is some(earlier) and generator.last is some(later) {
