@@ -3,13 +3,11 @@
 
 must not panic
 
-import arrays
-
 const size = 13
 const alphabet = "0123456789ABCDEFGHJKMNPQRSTVWXYZ"
 
 // Looking a character up is several times faster than the branches in value_of.
-const values: [u8?; 256] = arrays.filled_by(c => value_of(u8(c)))
+const values: List<u8?> = List.filled_by(256, c => value_of(u8(c)))
 
 pub fn encode(word: u64) -> Text {
   claim result.size == size
