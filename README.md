@@ -74,7 +74,7 @@ These hold for every layout and every clock reading. The proofs use one marker t
 - Resuming from the last identifier with the same settings gives exactly the generator that `next` returned with it. Whatever a worker resumes from, its next identifier is greater.
 - Unpacking undoes packing, packing undoes unpacking, and identifiers sort as their parts do.
 - A layout, a worker number or a part is refused exactly when it's out of range.
-- A generator refuses only for the reasons in the table above, or, under `max_lead`, because the tick to borrow starts later than any Moment. A refusal leaves it as it was.
+- A generator refuses only for the reasons in the table above, or with `:out_of_time` if it has a `max_lead` and the tick to borrow starts later than any Moment. A refusal leaves it as it was.
 - Under `max_lead`, no new tick starts more than that long after the clock, and a call at `retry_at` succeeds.
 - `tick_at` and `start_of` are exact.
 - An identifier's text reads back as that identifier, and texts sort as their identifiers do.

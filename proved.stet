@@ -37,8 +37,18 @@ pub fn issue_all(edit generator: Generator<Order>, readings: [Moment]) -> List<I
     every i in 0..j { result[i] < result[j] }
   }
 
+  // It only comes back empty if the generator refuses every reading.
+  claim if result.is_empty() {
+    every now in readings { (old generator).next(now) fails }
+  }
+
   var ids = List<Id<Order>>()
-  for now in readings {
+  for at, now in readings {
+    invariant if ids.is_empty() {
+      generator == old generator
+        and every earlier in readings[..at] { generator.next(earlier) fails }
+    }
+
     invariant every id in ids {
       generator.last is some(last) and id.bits <= generator.layout.number(last)
     }
