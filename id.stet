@@ -21,5 +21,10 @@ pub Id<Kind> is Shown, FromText {
   misfit = "must be an identifier of 13 base-32 digits"
 
   fn text(self) -> Text { base32.encode(@bits) }
-  fn read(text: Str) -> Id<Kind>? { Id.parse(text) }
+
+  fn read(text: Str) -> Id<Kind>? {
+    claim result == Id<Kind>.parse(text)
+
+    Id.parse(text)
+  }
 }

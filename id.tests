@@ -19,6 +19,14 @@ test "lower case is read, and so are the letters that look like 0 and 1" {
   expect Id<Order>.parse("0000000OoIiLl") == Id<Order>.parse("0000000001111")
 }
 
+test "the only ASCII characters that are read are the digits, in either case, and O, I and L" {
+  ascii = List.filled_by(128, c => Char(u8(c)))
+  expect ascii.filter(c => Id<Order>.parse("000000000000{c}") is not none)
+    == "0123456789ABCDEFGHIJKLMNOPQRSTVWXYZabcdefghijklmnopqrstvwxyz".char_list()
+  expect ascii.filter(c => Id<Order>.parse("{c}000000000000") is not none)
+    == "0123456789ABCDEFILOabcdefilo".char_list()
+}
+
 test "a text that isn't an identifier is refused" {
   too_wide = "G000000000000"
   text = each(
@@ -30,6 +38,9 @@ test "a text that isn't an identifier is refused" {
     " 000000000000",
     "-000000000001",
     "00000000000é",
+    "000000000000_",
+    "0000000000001\n",
+    "000000-0000001",
   )
   expect Id<Order>.parse(text) is none
 }
@@ -46,4 +57,10 @@ test "JSON has an identifier as its text" {
   expect json.encode(receipt) == `{"order":"FZZZZZZZZZZZZ"}`
   expect json.decode<Receipt>(json.encode(receipt)) == receipt
   expect json.decode<Receipt>(`{"order":"GZZZZZZZZZZZZ"}`) fails json.Error { path: "order", .. }
+}
+
+test "JSON reads the spellings that parse does, and never a number" {
+  expect json.decode<Receipt>(`{"order":"0000000OoIiLz"}`).order.text() == "000000000111Z"
+  value = each(`" 0000000000001"`, `"1"`, "1000000000000", "null")
+  expect json.decode<Receipt>("\{\"order\":{value}}") fails json.Error { path: "order", .. }
 }
