@@ -139,7 +139,15 @@ pub fn Layout.start_of(self, tick: Int) -> Moment? {
 }
 
 // Returns the time that's embedded in an identifier, or none if `unpack` or `start_of` would.
-pub fn Layout.time_of<Kind>(self, id: Id<Kind>) -> Moment? { @start_of((try @unpack(id)).tick) }
+pub fn Layout.time_of<Kind>(self, id: Id<Kind>) -> Moment? {
+  claim (result is not none)
+    == (@unpack(id) is some(parts) and @start_micros(parts.tick) <= 1 << 59)
+  claim if result is some(time) {
+    @unpack(id) is some(parts) and time.micros() == @start_micros(parts.tick)
+  }
+
+  @start_of((try @unpack(id)).tick)
+}
 
 fn mask(width: Width) -> u64 { (u64(1) << width) - 1 }
 

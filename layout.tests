@@ -1,4 +1,5 @@
 type Order {}
+type TickLength = Duration where it > 0s
 
 fn layout_of(time_bits: Int, worker_bits: Int, counter_bits: Int) -> Layout {
   Layout.new(Moment.epoch(), time_bits, worker_bits, counter_bits)
@@ -93,6 +94,33 @@ test "an identifier's time is the start of its tick" {
   id = layout.pack<Order>(Parts { tick: 1500, worker: 9, counter: 4 })
   expect layout.time_of(id) == Moment.from_ms(1500)
   expect layout.time_of(Id<Order>.from_bits(1 << 63)) is none
+}
+
+test "an identifier's time counts ticks of the layout's length from its epoch" {
+  epoch = Moment.from_seconds(each(-1_000_000, 1_798_761_600)) + 3us
+  (tick_length, elapsed) = each((1us, 1500us), (7us, 10_500us), (10ms, 15s), (24h, 36_000h))
+  layout = Layout.new(epoch, 20, 10, 12, tick_length)
+  id = layout.pack<Order>(Parts { tick: 1500, worker: 1023, counter: 4095 })
+  expect layout.time_of(id) == epoch + elapsed
+}
+
+test "an identifier's time agrees with plain arithmetic, for any epoch and tick length" (
+  epoch: Moment,
+  tick_length: TickLength,
+  tick: u32,
+  low_bits: u32,
+) {
+  layout = Layout.new(epoch, 32, 20, 12, tick_length)
+  time = layout.time_of(Id<Order>.from_bits((u64(tick) << 32) | low_bits))
+  micros = Int.of(i128(epoch.micros()) + i128(tick) * tick_length.micros())
+  expect time == if micros is some(n) { Moment.checked_from_micros(n) } else { none }
+}
+
+test "the last Moment can be an identifier's time, and the tick after it has none" {
+  latest = Moment.checked_from_micros(1 << 59) else panic("it's the end of a Moment's range")
+  layout = Layout.new(latest - 2h, 63, 0, 0, 1h)
+  expect layout.time_of(Id<Order>.from_bits(2)) == latest
+  expect layout.time_of(Id<Order>.from_bits(3)) is none
 }
 
 test "a time that a Moment can't hold isn't given as one that it can" {
