@@ -57,6 +57,9 @@ pub fn Generator.new(layout: Layout, worker: Int, max_lead: Lead? = none) -> Gen
     fails OutOfRange {
   claim succeeds == (0 <= worker < layout.capacity(:worker))
   claim if succeeds { result == Generator { layout, worker, max_lead, last: none } }
+  claim if fails error {
+    error.field == :worker and error.value == worker and layout.is_out_of_range(error)
+  }
 
   layout.check(:worker, worker)
   Generator { layout, worker, max_lead, last: none }
@@ -72,6 +75,11 @@ pub fn Generator.resume(
   claim succeeds == (layout.unpack(last) is some(parts) and parts.worker == worker)
   claim if succeeds {
     result == Generator { layout, worker, max_lead, last: layout.unpack(last) }
+  }
+
+  claim (fails :outside_layout) == (layout.unpack(last) is none)
+  claim if fails :other_worker(other) {
+    layout.unpack(last) is some(parts) and parts.worker == other
   }
 
   parts = layout.unpack(last) else fail :outside_layout
@@ -92,6 +100,12 @@ pub fn Generator.next(self, now: Moment) -> (Id<Kind>, Generator<Kind>) fails Re
       if @would_do(other, now) { parts <= other }
     }
   }
+
+  // This names no refusal, so it also covers one that's added later.
+  claim fails
+    == ((@last is none and now < @layout.epoch)
+      or (every parts: Parts { not @would_do(parts, now) })
+      or (@must_borrow(now) and @may_not_borrow(now)))
 
   claim (fails :before_epoch) == (@last is none and now < @layout.epoch)
   claim if fails :out_of_time {
@@ -164,6 +178,13 @@ pub spec fn Generator.must_borrow(self, now: Moment) -> Bool {
   @last is some(last)
     and last.counter == @layout.capacity(:counter) - 1
     and @layout.tick_at(now) <= last.tick
+}
+
+// Whether there's a max_lead, and the next tick starts later than it allows or than any Moment.
+pub spec fn Generator.may_not_borrow(self, now: Moment) -> Bool {
+  @max_lead is some(lead)
+    and @last is some(last)
+    and @layout.start_micros(last.tick + 1) > min(now.micros() + lead.micros(), 1 << 59)
 }
 
 // Whether an identifier is this worker's, comes after its last, and isn't dated before the clock.

@@ -64,6 +64,17 @@ pub fn Layout.new(
     result == Layout { epoch, tick_length, time_bits, worker_bits, counter_bits }
   }
 
+  // A refusal names something that really is wrong.
+  claim if fails problem {
+    match problem {
+      :bad_width(:time, bits) => bits == time_bits and not 0 <= bits <= 63
+      :bad_width(:worker, bits) => bits == worker_bits and not 0 <= bits <= 63
+      :bad_width(:counter, bits) => bits == counter_bits and not 0 <= bits <= 63
+      :too_many_bits(total) => total == time_bits + worker_bits + counter_bits and total > 64
+      :tick_not_positive => tick_length <= 0s
+    }
+  }
+
   time = Width.of(time_bits) else fail :bad_width(:time, time_bits)
   worker = Width.of(worker_bits) else fail :bad_width(:worker, worker_bits)
   counter = Width.of(counter_bits) else fail :bad_width(:counter, counter_bits)
@@ -98,6 +109,10 @@ pub fn Layout.pack<Kind>(self, parts: Parts) -> Id<Kind> fails OutOfRange {
   claim if succeeds { result.bits == @number(parts) }
   claim if succeeds { @unpack(result) == parts } by {
     if @unpack(result) is some(unpacked) { @number_keeps_order(parts, unpacked) }
+  }
+
+  claim if fails error {
+    error.value == parts.value_of(error.field) and @is_out_of_range(error)
   }
 
   @check(:time, parts.tick)
@@ -179,6 +194,18 @@ pub spec fn Layout.fits(self, parts: Parts) -> Bool {
   0 <= parts.tick < @capacity(:time)
     and 0 <= parts.worker < @capacity(:worker)
     and 0 <= parts.counter < @capacity(:counter)
+}
+
+pub spec fn Layout.is_out_of_range(self, error: OutOfRange) -> Bool {
+  error.largest == @capacity(error.field) - 1 and not 0 <= error.value <= error.largest
+}
+
+pub spec fn Parts.value_of(self, field: Field) -> Int {
+  match field {
+    :time => @tick
+    :worker => @worker
+    :counter => @counter
+  }
 }
 
 pub spec fn Layout.number(self, parts: Parts) -> Int {

@@ -84,6 +84,26 @@ pub proof fn a_resumed_worker_never_goes_back(
   }
 }
 
+// Without a max_lead, no burst and no step back stops a worker before its layout's last tick.
+pub proof fn a_running_worker_is_never_turned_away(generator: Generator<Order>, now: Moment) {
+  spec last_tick = generator.layout.largest(:time)
+
+  require generator.max_lead is none, generator.layout.tick_at(now) <= last_tick
+  require generator.last is some(last) and last.tick < last_tick
+
+  claim generator.next(now) succeeds
+}
+
+// Whatever its max_lead, a worker can issue in each of the layout's ticks that it hasn't reached.
+pub proof fn a_fresh_tick_is_never_refused(generator: Generator<Order>, now: Moment) {
+  spec tick = generator.layout.tick_at(now)
+
+  require 0 <= tick <= generator.layout.largest(:time)
+  require if generator.last is some(last) { last.tick < tick }
+
+  claim generator.next(now) succeeds
+}
+
 pub proof fn waiting_ends_a_refusal(generator: Generator<Order>, now: Moment) {
   claim if generator.next(now) fails :too_far_ahead(retry_at) { generator.next(retry_at) succeeds }
 }
