@@ -1,0 +1,47 @@
+// Uses the calls in README.md's table as an importer would, by their labels and with their
+// defaults. The tests beside the code would still pass if one of them stopped being public.
+import tickid { BadLayout, BadResume, Field, Generator, Id, Layout, OutOfRange, Parts, Refusal }
+
+type Reading {}
+
+const epoch = Moment.from_seconds(1_798_761_600)
+
+// A sensor's day of seconds, with 8 sensors and 2 readings in each second.
+const layout = Layout.new(epoch, time_bits: 17, worker_bits: 3, counter_bits: 1, tick_length: 1s)
+
+test "an identifier converts to and from its parts, its time, its number and its text" {
+  (id, _) = Generator<Reading>.new(layout, worker: 5).next(now: epoch + 2.5s)
+  parts = Parts { tick: 2, worker: 5, counter: 0 }
+  expect layout.unpack(id) == parts and layout.pack<Reading>(parts) == id
+  expect layout.time_of(id) == epoch + 2s and layout.start_of(tick: 2) == epoch + 2s
+  expect id.bits == 0b10_101_0 and Id<Reading>.from_bits(42) == id
+  expect id.text() == "000000000001A" and Id<Reading>.parse("{id}") == id
+  expect Map.of_pairs([(id, 19)]).get(Id.from_bits(42)) == 19
+  expect Field.all.map(field => layout.largest(field)) == [131_071, 7, 1]
+}
+
+test "a scan from a time finds the keys of that tick and later ones" {
+  var sensor = Generator<Reading>.new(layout, worker: 0), keys = List<Id<Reading>>()
+  for elapsed in [1.9s, 2s, 2.5s, 3s] { keys.push(sensor.issue(now: epoch + elapsed)) }
+
+  tick = layout.tick_at(moment: epoch + 2.5s)
+  first = layout.pack<Reading>(Parts { tick, worker: 0, counter: 0 })
+  expect keys.filter(key => key >= first) == keys[1..]
+}
+
+test "borrowing has no limit unless one is given, on starting or on resuming" {
+  var sensor = Generator<Reading>.new(layout, worker: 5)
+  for _ in 0..99_999 { _ = sensor.issue(epoch) }
+  last = sensor.issue(epoch)
+  expect layout.time_of(last) == epoch + 49_999s
+  expect Generator<Reading>.resume(layout, worker: 5, last: last) == sensor
+
+  limited = Generator<Reading>.resume(layout, worker: 5, last: last, max_lead: 1s)
+  expect limited.next(epoch) fails refusal and refusal == Refusal.too_far_ahead(epoch + 49_999s)
+}
+
+test "each type of failure can be named" {
+  expect Layout.new(epoch, 41, 12, 12) fails BadLayout.too_many_bits(65)
+  expect Generator<Reading>.new(layout, 8) fails OutOfRange { field: :worker, value: 8, .. }
+  expect Generator<Reading>.resume(layout, 1, Id.from_bits(42)) fails BadResume.other_worker(5)
+}
