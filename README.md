@@ -68,20 +68,38 @@ Identifiers work with `==` and `<`, and as keys of a Map or a Set. They sort by 
 | `:too_far_ahead(retry_at)` | Borrowing would exceed `max_lead`. Try again at `retry_at`. |
 
 ## What's proved
-These hold for every layout and every clock reading. The proofs use one marker type, which the code never looks at. The rules that compare several calls are in proved.stet.
+These hold for every layout and every clock reading. The rules that compare several calls are in proved.stet.
+
+**Issuing**
 - Under one layout, workers with different numbers never issue the same identifier.
 - A generator's identifiers strictly increase. Each is the least one of that worker's that follows the last and isn't in a tick before the clock's.
 - Resuming from the last identifier with the same settings gives exactly the generator that `next` returned with it. Whatever a worker resumes from, its next identifier is greater.
-- Unpacking undoes packing, packing undoes unpacking, and identifiers sort as their parts do.
-- A layout, a worker number or a part is refused exactly when it's out of range.
-- A generator refuses only for the reasons in the table above, or with `:out_of_time` if it has a `max_lead` and the tick to borrow starts later than any Moment. A refusal leaves it as it was.
 - Under `max_lead`, no new tick starts more than that long after the clock, and a call at `retry_at` succeeds.
-- `tick_at` and `start_of` are exact.
-- An identifier's text reads back as that identifier, and texts sort as their identifiers do.
-- The package's code doesn't panic. But a negative `max_lead` is the caller's mistake, and is stopped by its type, at run time if need be.
 
-The compiler refuses one kind's identifier in place of another's.
+**Refusals**
+- A generator refuses exactly when a reason in the table above applies, or with `:out_of_time` if it has a `max_lead` and the tick to borrow starts later than any Moment. A refusal leaves it as it was.
+- Without a `max_lead`, no burst and no step back stops a running worker before the layout's last tick.
+- A layout, a worker number or a part is refused exactly when it's out of range, and `resume` refuses exactly the identifiers that are too wide or another worker's. Each failure names something that really is wrong, with the right numbers.
+
+**Parts and times**
+- Unpacking undoes packing, packing undoes unpacking, and identifiers sort as their parts do.
+- `tick_at`, `start_of` and `time_of` are exact, and a greater identifier never has an earlier time.
+- An identifier's time is never a whole tick before the clock that issued it. It's after the clock only if the worker had already reached the clock's tick.
+- A scan from a time that isn't before the epoch, made as `tick_at` describes above, misses no identifier that was issued with the clock at or after that time.
+
+**Text**
+- An identifier's text is its number in 13 upper-case digits of Crockford's base 32. It reads back as that identifier, and texts sort byte by byte as their identifiers do.
+- `parse` reads every spelling that's given above as the right identifier, and refuses any other text. The function that JSON reads an identifier with gives the same answers.
+
+**Panics.** The package's code doesn't panic. But a negative `max_lead` is the caller's mistake, and is stopped by its type, at run time if need be.
+
+### Where the proofs stop
+- They can't see whether you keep to "What you have to do". Two workers with one number, a copied generator, or a restart from an older identifier can all repeat identifiers.
+- They're made for sample marker types, which the code never looks at, and they assume the claims of Stet's standard library.
 
 ## What's only tested
-- `time_of`, JSON, which other spellings `parse` accepts, and the details and wording of failures.
-- A fleet with unsteady clocks and restarts is also compared with a plain model, and the layout above is run through a burst of a million identifiers.
+- **That mixing kinds doesn't compile.** test/misuse.sh adds the package to an empty project, and tries passing, storing, comparing, resuming and issuing with the wrong kind. It also tries to change each field of an identifier, a generator and a layout. You can still change a kind on purpose, by way of `from_bits`, `parse` or `pack`.
+- **The example above,** which test/readme.sh takes from this file and runs with a fake clock.
+- The JSON around an identifier's text, the defaults of `tick_length` and `max_lead`, and the wording of failures.
+
+A fleet with unsteady clocks and restarts is also compared with a plain model, and the layout above is run through a burst of a million identifiers. `stet prove --thorough` and `stet test --thorough --scripts` check all of this.
