@@ -85,7 +85,7 @@ These hold for every layout and every clock reading. The rules that compare seve
 - Unpacking undoes packing, packing undoes unpacking, and identifiers sort as their parts do.
 - `tick_at`, `start_of` and `time_of` are exact, and a greater identifier never has an earlier time.
 - An identifier's time is never a whole tick before the clock that issued it. It's after the clock only if the worker had already reached the clock's tick.
-- A scan from a time that isn't before the epoch, made as `tick_at` describes above, misses no identifier that was issued with the clock at or after that time.
+- A scan from a time that isn't before the epoch, made as the table of calls describes, misses no identifier that was issued with the clock at or after that time.
 
 **Text**
 - An identifier's text is its number in 13 upper-case digits of Crockford's base 32. It reads back as that identifier, and texts sort byte by byte as their identifiers do.
