@@ -20,13 +20,24 @@ test "an identifier converts to and from its parts, its time, its number and its
   expect Field.all.map(field => layout.largest(field)) == [131_071, 7, 1]
 }
 
+// README.md's way to scan keys from a time on.
+fn scan(keys: [Id<Reading>], from: Moment) -> List<Id<Reading>> {
+  tick = layout.tick_at(moment: from)
+  first = layout.pack<Reading>(Parts { tick, worker: 0, counter: 0 })
+  keys.filter(key => key >= first)
+}
+
 test "a scan from a time finds the keys of that tick and later ones" {
   var sensor = Generator<Reading>.new(layout, worker: 0), keys = List<Id<Reading>>()
   for elapsed in [1.9s, 2s, 2.5s, 3s] { keys.push(sensor.issue(now: epoch + elapsed)) }
+  expect scan(keys, from: epoch + 2.5s) == keys[1..]
+}
 
-  tick = layout.tick_at(moment: epoch + 2.5s)
-  first = layout.pack<Reading>(Parts { tick, worker: 0, counter: 0 })
-  expect keys.filter(key => key >= first) == keys[1..]
+test "a scan of the last hour finds every key, when the epoch was a minute ago" {
+  now = epoch + 1m
+  var sensor = Generator<Reading>.new(layout, worker: 0)
+  keys = [sensor.issue(epoch), sensor.issue(now)]
+  expect scan(keys, from: now - 1h) == keys
 }
 
 test "borrowing has no limit unless one is given, on starting or on resuming" {
