@@ -135,7 +135,7 @@ pub proof fn running_ahead_ends_when_the_clock_catches_up(
 
 // README.md's way to scan keys from a time on misses none that was issued at that time or later.
 pub proof fn a_scan_misses_nothing(generator: Generator<Order>, from: Moment, now: Moment) {
-  require generator.layout.epoch <= from <= now
+  require from <= now
 
   spec start = Parts { tick: generator.layout.tick_at(from), worker: 0, counter: 0 }
   claim if generator.next(now) returns issued {
