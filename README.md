@@ -50,7 +50,7 @@ demo/main.stet is a longer program, which prints what each of its keys holds.
 | `generator.issue(now)` | Does the same, but updates the generator in place. |
 | `layout.pack<Kind>(parts)`, `layout.unpack(id)` | Convert between an identifier and its `Parts { tick, worker, counter }`. |
 | `layout.time_of(id)` | Returns the start of the identifier's tick. |
-| `layout.tick_at(moment)`, `layout.start_of(tick)` | Convert between moments and ticks. To scan keys from a time on, pack its tick with a worker and a counter of 0. |
+| `layout.tick_at(moment)`, `layout.start_of(tick)` | Convert between moments and ticks. To scan keys from a time on, pack the tick `max(layout.tick_at(from), 0)` with a worker and a counter of 0. If that's refused, the time is later than any key. |
 | `layout.largest(field)` | Returns the most that `:time`, `:worker` or `:counter` holds. |
 | `id.bits`, `Id<Kind>.from_bits(n)` | Convert to and from a u64. |
 | `id.text()` or `"{id}"`, `Id<Kind>.parse(text)` | Convert to and from text. |
@@ -85,7 +85,7 @@ These hold for every layout and every clock reading. The rules that compare seve
 - Unpacking undoes packing, packing undoes unpacking, and identifiers sort as their parts do.
 - `tick_at`, `start_of` and `time_of` are exact, and a greater identifier never has an earlier time.
 - An identifier's time is never a whole tick before the clock that issued it. It's after the clock only if the worker had already reached the clock's tick.
-- A scan from a time that isn't before the epoch, made as the table of calls describes, misses no identifier that was issued with the clock at or after that time.
+- A scan from any time, made as the table of calls describes, misses no identifier that was issued with the clock at or after that time.
 
 **Text**
 - An identifier's text is its number in 13 upper-case digits of Crockford's base 32. It reads back as that identifier, and texts sort byte by byte as their identifiers do.

@@ -137,7 +137,7 @@ pub proof fn running_ahead_ends_when_the_clock_catches_up(
 pub proof fn a_scan_misses_nothing(generator: Generator<Order>, from: Moment, now: Moment) {
   require from <= now
 
-  spec start = Parts { tick: generator.layout.tick_at(from), worker: 0, counter: 0 }
+  spec start = Parts { tick: max(generator.layout.tick_at(from), 0), worker: 0, counter: 0 }
   claim if generator.next(now) returns issued {
     generator.layout.pack<Order>(start) returns first and first <= issued.0
   }

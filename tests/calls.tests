@@ -22,7 +22,7 @@ test "an identifier converts to and from its parts, its time, its number and its
 
 // README.md's way to scan keys from a time on.
 fn scan(keys: [Id<Reading>], from: Moment) -> List<Id<Reading>> {
-  tick = layout.tick_at(moment: from)
+  tick = max(layout.tick_at(moment: from), 0)
   first = layout.pack<Reading>(Parts { tick, worker: 0, counter: 0 })
   keys.filter(key => key >= first)
 }
