@@ -1,0 +1,50 @@
+// Tasks share one worker's generator, save its identifiers and restart it, as README.md tells them
+// to. A save takes time, so the rows needn't be in the order that they were issued in.
+import tasks
+import tickid { Generator, Id, Layout, Refusal }
+
+type Order {}
+
+const epoch = Moment.from_seconds(1_798_761_600)
+const layout = Layout.new(epoch, time_bits: 41, worker_bits: 10, counter_bits: 2)
+const worker = 7
+
+// What the clock says when a request comes, and how long its row takes to save.
+data Request { clock_ms: u8, save_ms: u8 }
+
+shared port Orders = Shard { issue, save, restart }
+
+type Shard { generator: Generator<Order>, rows: List<Id<Order>> = [] }
+
+fn Shard.issue(edit self, now: Moment) -> Id<Order> fails Refusal { @generator.issue(now) }
+
+// Returns false if the table already has that key.
+fn Shard.save(edit self, id: Id<Order>) -> Bool {
+  if @rows.has(id) { return false }
+  @rows.push(id)
+  true
+}
+
+fn Shard.restart(edit self) {
+  last = @rows.last() else return
+  @generator = Generator.resume(layout, worker, last) catch _ { panic("it's this worker's row") }
+}
+
+with Orders = Shard { generator: Generator.new(layout, worker) }
+
+// Serves the requests at the same time, and returns whether each one got a key of its own.
+fn serve(requests: [Request]) -> Bool {
+  saved = tasks.map(requests, request => {
+    id = Orders.issue(epoch + Duration.from_ms(request.clock_ms))
+    _ = tasks.sleep(Duration.from_ms(request.save_ms))
+    Orders.save(id)
+  })
+
+  not saved.has(false)
+}
+
+test "a restart repeats no key when the first save was the slowest" {
+  expect serve([Request { clock_ms: 0, save_ms: 50 }, Request { clock_ms: 0, save_ms: 5 }])
+  Orders.restart()
+  expect serve([Request { clock_ms: 0, save_ms: 5 }])
+}
