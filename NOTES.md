@@ -1,7 +1,7 @@
 # Notes
 
 ## Open questions
-- **Is there one generator for each worker, or one for each kind?** The spec gives a worker "a small generator value", and tags identifiers by kind. Here a worker has one for each kind, so that it can resume from the newest key in that kind's own table. The rules below hold within a kind. An order and a customer may have the same number, though never the same type.
+- **Is there one generator for each worker, or one for each kind?** The spec gives a worker "a small generator value", and tags identifiers by kind. Here a worker has one for each kind, so that it can resume from its greatest key in that kind's own table. The rules below hold within a kind. An order and a customer may have the same number, though never the same type.
 
 ## Rules that must always hold
 1. Under one layout, two workers with different numbers never issue the same identifier.

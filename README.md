@@ -13,20 +13,20 @@ type Order {}  // A marker, so that an Id<Order> can't be passed as an Id<Custom
 const epoch = Moment.from_seconds(1_798_761_600)
 const layout = Layout.new(epoch, time_bits: 41, worker_bits: 10, counter_bits: 12)
 
-// `newest` is the last key that this worker issued, or none the first time that it ever runs.
-fn start(worker: Int, newest: Id<Order>?) -> Generator<Order> {
-  match newest {
+// `greatest` is the greatest key that this worker has ever saved, or none if it has saved none.
+fn start(worker: Int, greatest: Id<Order>?) -> Generator<Order> {
+  match greatest {
     some(last) => Generator.resume(layout, worker, last)
     none => Generator.new(layout, worker)
   }
 }
 
 fn main() {
-  var orders = start(worker: 7, newest: none)
+  var orders = start(worker: 7, greatest: none)
   first = orders.issue(Clock.now())
   second = orders.issue(Clock.now() - 1h)  // The clock steps back.
 
-  orders = start(worker: 7, newest: second)  // The worker restarts.
+  orders = start(worker: 7, greatest: second)  // The worker restarts.
   third = orders.issue(Clock.now())
   Console.print("{first} < {second} < {third}")
 }
@@ -37,7 +37,7 @@ demo/main.stet is a longer program, which prints what each of its keys holds.
 ## What you have to do
 - **Give each worker its own number,** and use one layout for as long as its identifiers are kept.
 - **Keep one generator for each worker and kind.** It's a plain value, so a copy, or an old one that you use again, repeats identifiers. Give tasks their own worker numbers, or keep their generator in a shared type.
-- **Save each identifier before anyone else sees it, and resume from the last.** Embedded times can run ahead of the clock, so `Generator.new` isn't safe after a restart, even with a good clock. If you resume from a table's newest row, don't delete that row.
+- **Save each identifier before anyone else sees it, and resume from the greatest that the worker has saved.** Embedded times can run ahead of the clock, so `Generator.new` isn't safe after a restart, even with a good clock. Nor is a table's newest row, since saves can finish out of order. If you resume from a row's key, don't delete that row.
 - **Don't use an identifier as a secret.** It's easy to guess, and shows its time and its worker.
 
 ## The calls

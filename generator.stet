@@ -65,7 +65,8 @@ pub fn Generator.new(layout: Layout, worker: Int, max_lead: Lead? = none) -> Gen
   Generator { layout, worker, max_lead, last: none }
 }
 
-// Starts a worker again, from the last identifier of this kind that it issued.
+// Starts a worker again, from the last identifier of this kind that it issued. Among saved ones,
+// that's the greatest, which may not be the one that was saved last.
 pub fn Generator.resume(
   layout: Layout,
   worker: Int,

@@ -27,8 +27,8 @@ fn Shard.save(edit self, id: Id<Order>) -> Bool {
 }
 
 fn Shard.restart(edit self) {
-  last = @rows.last() else return
-  @generator = Generator.resume(layout, worker, last) catch _ { panic("it's this worker's row") }
+  greatest = @rows.max() else return
+  @generator = Generator.resume(layout, worker, greatest) catch _ { panic("the row is its own") }
 }
 
 with Orders = Shard { generator: Generator.new(layout, worker) }
