@@ -91,7 +91,7 @@ These hold for every layout and every clock reading. The rules that compare seve
 - An identifier's text is its number in 13 upper-case digits of Crockford's base 32. It reads back as that identifier, and texts sort byte by byte as their identifiers do.
 - `parse` reads every spelling that's given above as the right identifier, and refuses any other text. The function that JSON reads an identifier with gives the same answers.
 
-**Panics.** The package's code doesn't panic. But a negative `max_lead` is the caller's mistake, and is stopped by its type, at run time if need be.
+**Panics.** The package's code doesn't panic, and no call in the table panics for any arguments. But a negative `max_lead` is the caller's mistake, and is stopped by its type, at run time if need be.
 
 ### Where the proofs stop
 - They can't see whether you keep to "What you have to do". Two workers with one number, a copied generator, or a restart from an older identifier can all repeat identifiers.

@@ -1,6 +1,9 @@
 // The package's rules that compare several calls. Users can't import this file.
+
+must not panic
+
 import ./base32
-import ./tickid { Generator, Id, Layout, Lead, Parts }
+import ./tickid { Field, Generator, Id, Layout, Lead, Parts }
 
 pub type Order {}
 
@@ -141,6 +144,34 @@ pub proof fn a_scan_misses_nothing(generator: Generator<Order>, from: Moment, no
   claim if generator.next(now) returns issued {
     generator.layout.pack<Order>(start) returns first and first <= issued.0
   }
+}
+
+// A module's `must not panic` lets a call demand more of its caller, by a `require` or a narrower
+// type, and the caller would then panic. So this makes each call with any arguments at all.
+pub fn no_call_panics(
+  layout: Layout,
+  edit generator: Generator<Order>,
+  id: Id<Order>,
+  numbers: (Int, Int, Int),
+  bits: u64,
+  field: Field,
+  moment: Moment,
+  duration: Duration,
+  text: Str,
+) {
+  (a, b, c) = numbers
+  _ = Layout.new(moment, a, b, c, duration) catch _ {}
+  _ = layout.pack<Order>(Parts { tick: a, worker: b, counter: c }) catch _ {}
+  _ = (layout.unpack(id), layout.time_of(id), layout.largest(field))
+  _ = (layout.tick_at(moment), layout.start_of(a))
+  _ = (Id<Order>.from_bits(bits), Id<Order>.parse(text), id.text())
+
+  // The one thing that a caller has to rule out is a negative max_lead.
+  max_lead: Lead? = if duration >= 0s { duration } else { none }
+  _ = Generator<Order>.new(layout, a, max_lead) catch _ {}
+  _ = Generator<Order>.resume(layout, a, id, max_lead) catch _ {}
+  _ = generator.next(moment) catch _ {}
+  _ = generator.issue(moment) catch _ {}
 }
 
 pub proof fn text_reads_back(id: Id<Order>) {

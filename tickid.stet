@@ -2,6 +2,8 @@
 
 pub module
 
+must not panic
+
 import ./generator
 import ./id
 import ./layout
