@@ -74,7 +74,7 @@ These hold for every layout and every clock reading. The rules that compare seve
 - Under one layout, workers with different numbers never issue the same identifier.
 - A generator's identifiers strictly increase. Each is the least one of that worker's that follows the last and isn't in a tick before the clock's.
 - Resuming from the last identifier with the same settings gives exactly the generator that `next` returned with it. Whatever a worker resumes from, its next identifier is greater.
-- Under `max_lead`, no new tick starts more than that long after the clock, and a call at `retry_at` succeeds.
+- Under `max_lead`, no new tick starts more than that long after the clock. A running worker that only has to wait gets `:too_far_ahead`, and `retry_at` is the first moment at which a call succeeds.
 
 **Refusals**
 - A generator refuses exactly when a reason in the table above applies, or with `:out_of_time` if it has a `max_lead` and the tick to borrow starts later than any Moment. A refusal leaves it as it was.

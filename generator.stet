@@ -79,6 +79,7 @@ pub fn Generator.resume(
   }
 
   claim (fails :outside_layout) == (layout.unpack(last) is none)
+  claim (fails :other_worker(_)) == (layout.unpack(last) is some(parts) and parts.worker != worker)
   claim if fails :other_worker(other) {
     layout.unpack(last) is some(parts) and parts.worker == other
   }
@@ -109,13 +110,12 @@ pub fn Generator.next(self, now: Moment) -> (Id<Kind>, Generator<Kind>) fails Re
       or (@must_borrow(now) and @may_not_borrow(now)))
 
   claim (fails :before_epoch) == (@last is none and now < @layout.epoch)
-  claim if fails :out_of_time {
-    (every parts: Parts { not @would_do(parts, now) })
-      or (@max_lead is not none
-        and @must_borrow(now)
+  claim (fails :out_of_time)
+    == (@layout.tick_at(now) >= @layout.capacity(:time)
+      or (@must_borrow(now)
         and @last is some(last)
-        and @layout.start_of(last.tick + 1) is none)
-  }
+        and (last.tick + 1 >= @layout.capacity(:time)
+          or (@max_lead is not none and @layout.start_of(last.tick + 1) is none))))
 
   // The limit is kept, and refuses nothing but a borrow that would exceed it.
   claim if succeeds and @max_lead is some(lead) and result.1.last is some(parts) {

@@ -111,6 +111,18 @@ pub proof fn waiting_ends_a_refusal(generator: Generator<Order>, now: Moment) {
   claim if generator.next(now) fails :too_far_ahead(retry_at) { generator.next(retry_at) succeeds }
 }
 
+// A running worker that only has to wait is told so, and isn't told to wait longer than it must.
+pub proof fn a_worker_is_told_when_to_retry(
+  generator: Generator<Order>,
+  now: Moment,
+  later: Moment,
+) {
+  require generator.last is not none, now < later
+  claim if generator.next(now) fails refusal and generator.next(later) succeeds {
+    refusal is :too_far_ahead(retry_at) and retry_at <= later
+  }
+}
+
 // Sorting records by their keys never puts a later time before an earlier one.
 pub proof fn times_sort_as_identifiers_do(layout: Layout, a: Id<Order>, b: Id<Order>) {
   require a <= b
