@@ -73,6 +73,7 @@ These hold for every layout and every clock reading. The rules that compare seve
 **Issuing**
 - Under one layout, workers with different numbers never issue the same identifier.
 - A generator's identifiers strictly increase. Each is the least one of that worker's that follows the last and isn't in a tick before the clock's.
+- No method that updates a generator in place changes its layout or its worker, or moves it back.
 - Resuming from the last identifier with the same settings gives exactly the generator that `next` returned with it. Whatever a worker resumes from, its next identifier is greater.
 - Under `max_lead`, no new tick starts more than that long after the clock. A running worker that only has to wait gets `:too_far_ahead`, and `retry_at` is the first moment at which a call succeeds.
 

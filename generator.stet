@@ -19,6 +19,13 @@ pub type Generator<Kind> {
   claim 0 <= @worker < @layout.capacity(:worker)
   claim if @last is some(last) { @layout.fits(last) and last.worker == @worker }
 
+  // No method, even one that's added later, makes it another worker or lets it forget its place.
+  claim every method {
+    @layout == old @layout
+      and @worker == old @worker
+      and if old @last is some(before) { @last is some(after) and before <= after }
+  }
+
 Generator is Equal
 
 // Why a generator couldn't issue an identifier.
