@@ -57,7 +57,7 @@ demo/main.stet is a longer program, which prints what each of its keys holds.
 
 Identifiers work with `==` and `<`, and as keys of a Map or a Set. They sort by time, then worker, and then counter. Issuing one takes about 5 ns, and writing or reading its text about 10 ns.
 
-**The text** is 13 digits of Crockford's base 32, such as `0000054SE0404`, and sorts byte by byte as the identifiers do. JSON uses it too. It's written in upper case, and `parse` also takes lower case, O for 0, and I or L for 1. Neither the text nor the number records the kind or the layout.
+**The text** is 13 digits of Crockford's base 32, such as `0000054SE0404`, and sorts byte by byte as the identifiers do. JSON and Stet's binary format use it too. It's written in upper case, and `parse` also takes lower case, O for 0, and I or L for 1. Neither the text nor the number records the kind or the layout.
 
 **Borrowing.** When the clock steps back, a generator carries on from its last tick, and when that tick's counter is full, it borrows the next. There's no limit on that unless you set `max_lead`, and then it won't borrow a tick that starts more than that long after `now`. A clock that wrongly jumps forward is believed, so embedded times stay ahead until real time catches up.
 
@@ -101,6 +101,6 @@ These hold for every layout and every clock reading. The rules that compare seve
 ## What's only tested
 - **That mixing kinds doesn't compile.** test/misuse.sh adds the package to an empty project, and tries passing, storing, comparing, resuming and issuing with the wrong kind. It also tries to change each field of an identifier, a generator and a layout. You can still change a kind on purpose, by way of `from_bits`, `parse` or `pack`.
 - **The example above,** which test/readme.sh takes from this file and runs with a fake clock.
-- The JSON around an identifier's text, the defaults of `tick_length` and `max_lead`, and the wording of failures.
+- The JSON or bytes around an identifier's text, the defaults of `tick_length` and `max_lead`, and the wording of failures.
 
 A fleet with unsteady clocks and restarts is also compared with a plain model, and the layout above is run through a burst of a million identifiers. `stet prove --thorough` and `stet test --thorough --scripts` check all of this.

@@ -1,3 +1,4 @@
+import bytes
 import json { Json }
 
 type Order {}
@@ -63,4 +64,11 @@ test "JSON reads the spellings that parse does, and never a number" {
   expect json.decode<Receipt>(`{"order":"0000000OoIiLz"}`).order.text() == "000000000111Z"
   value = each(`" 0000000000001"`, `"1"`, "1000000000000", "null")
   expect json.decode<Receipt>("\{\"order\":{value}}") fails json.Error { path: "order", .. }
+}
+
+// The first byte says that 13 bytes of text follow. Users' saved records depend on this form.
+test "Stet's binary format has an identifier as its text, and reads it back" (id: Id<Order>) {
+  var saved: List<u8> = [64 + 13]
+  saved.extend(id.text())
+  expect bytes.encode(id) == saved and bytes.try_decode<Id<Order>>(saved) == id
 }
