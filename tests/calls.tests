@@ -42,6 +42,7 @@ test "a scan of the last hour finds every key, when the epoch was a minute ago" 
 
 test "borrowing has no limit unless one is given, on starting or on resuming" {
   var sensor = Generator<Reading>.new(layout, worker: 5)
+  expect sensor.max_lead is none
   for _ in 0..99_999 { _ = sensor.issue(epoch) }
   last = sensor.issue(epoch)
   expect layout.time_of(last) == epoch + 49_999s
