@@ -1,7 +1,9 @@
 # Notes
 
 ## Open questions
-- **Is there one generator for each worker, or one for each kind?** The spec gives a worker "a small generator value", and tags identifiers by kind. Here a worker has one for each kind, so that it can resume from its greatest key in that kind's own table. The rules below hold within a kind. An order and a customer may have the same number, though never the same type.
+- **Is there one generator for each worker, or one for each kind?** The spec gives a worker "a small generator value", and tags identifiers by kind. Here a worker has one for each kind, so that it can resume from its greatest key in that kind's own table. The rules below hold within a kind. An order and a customer may have the same number, though never the same type, and a customer's key can be less than an earlier order's. One generator for all kinds would make "each worker's identifiers strictly increase" true across kinds too, but a worker would have to resume from its greatest key in any table.
+- **Should `max_lead` stop a worker after its clock has wrongly jumped forward?** It does. After one reading that's ten years ahead, a worker uses up that tick's counter, and is then refused for ten years, unless it's resumed without the limit. Refusing a large jump would prevent that, but would also refuse a sensor that had really been switched off for that long.
+- **Should copying a generator be a compile error?** It isn't, since the spec calls it a value, so a copy silently repeats identifiers. As a `unique type` it couldn't be copied, but nor could it be compared, and `next` would have to use up the old generator, or give way to `issue`.
 
 ## Rules that must always hold
 1. Under one layout, two workers with different numbers never issue the same identifier.

@@ -36,8 +36,9 @@ demo/main.stet is a longer program, which prints what each of its keys holds.
 
 ## What you have to do
 - **Give each worker its own number,** and use one layout for as long as its identifiers are kept.
-- **Keep one generator for each worker and kind.** It's a plain value, so a copy, or an old one that you use again, repeats identifiers. Give tasks their own worker numbers, or keep their generator in a shared type.
+- **Keep one generator for each worker and kind.** It's a plain value, so a copy, or an old one that you use again, repeats identifiers. A getter that returns a `Generator` makes a copy, so `shop.orders().issue(now)` compiles and repeats them too. Give tasks their own worker numbers, or keep their generator in a shared type.
 - **Save each identifier before anyone else sees it, and resume from the greatest that the worker has saved.** Embedded times can run ahead of the clock, so `Generator.new` isn't safe after a restart, even with a good clock. Nor is a table's newest row, since saves can finish out of order. If you resume from a row's key, don't delete that row.
+- **Store each kind apart.** Identifiers are unique and increasing only within a kind. An order and a customer can have the same number and text, so add a prefix if they share a table or a cache.
 - **Don't use an identifier as a secret.** It's easy to guess, and shows its time and its worker.
 
 ## The calls
@@ -59,7 +60,7 @@ Identifiers work with `==` and `<`, and as keys of a Map or a Set. They sort by 
 
 **The text** is 13 digits of Crockford's base 32, such as `0000054SE0404`, and sorts byte by byte as the identifiers do. JSON and Stet's binary format use it too. It's written in upper case, and `parse` also takes lower case, O for 0, and I or L for 1. Neither the text nor the number records the kind or the layout.
 
-**Borrowing.** When the clock steps back, a generator carries on from its last tick, and when that tick's counter is full, it borrows the next. There's no limit on that unless you set `max_lead`, and then it won't borrow a tick that starts more than that long after `now`. A clock that wrongly jumps forward is believed, so embedded times stay ahead until real time catches up.
+**Borrowing.** When the clock steps back, a generator carries on from its last tick, and when that tick's counter is full, it borrows the next. There's no limit on that unless you set `max_lead`, and then it won't borrow a tick that starts more than that long after `now`. A clock that wrongly jumps forward is believed, so embedded times stay ahead until real time catches up. With a `max_lead`, the worker then stops once that tick's counter is full, for about as long as the jump. To carry on sooner, resume it without the limit.
 
 | `next` and `issue` fail with | When |
 |-|-|
@@ -103,4 +104,4 @@ These hold for every layout and every clock reading. The rules that compare seve
 - **The example above,** which test/readme.sh takes from this file and runs with a fake clock.
 - The JSON or bytes around an identifier's text, the defaults of `tick_length` and `max_lead`, and the wording of failures.
 
-A fleet with unsteady clocks and restarts is also compared with a plain model, and the layout above is run through a burst of a million identifiers. `stet prove --thorough` and `stet test --thorough --scripts` check all of this.
+A fleet with unsteady clocks and restarts is also compared with a plain model, tasks share a generator through slow saves and restarts, and the layout above is run through a burst of a million identifiers. `stet prove --thorough` and `stet test --thorough --scripts` check all of this.

@@ -104,6 +104,18 @@ test "a limit of zero never borrows, but still uses up the last tick when the cl
   expect orders.issue(epoch + 9ms) fails :too_far_ahead(retry_at) and retry_at == epoch + 10ms
 }
 
+test "under a limit, a wrong jump forward stops a worker until then, even if it restarts" {
+  var orders = Generator<Order>.new(small, 0, max_lead: 1ms)
+  expect issue_at(edit orders, [12, 1, 2]) == [(12, 0), (12, 1), (12, 2)]
+  last = orders.issue(epoch + 3ms)
+  orders = Generator.resume(small, 0, last, max_lead: 1ms)
+  expect orders.issue(epoch + 4ms) fails :too_far_ahead(retry_at) and retry_at == epoch + 12ms
+
+  // README.md's way out is to resume without the limit.
+  orders = Generator.resume(small, 0, last)
+  expect issue_at(edit orders, [4]) == [(13, 0)]
+}
+
 test "a worker isn't told to wait for a tick that will never come" {
   expect Generator<Order>.resume(small, 3, Id.from_bits(255), 0s).next(epoch) fails :out_of_time
 

@@ -3,6 +3,7 @@
 import tickid { BadLayout, BadResume, Field, Generator, Id, Layout, OutOfRange, Parts, Refusal }
 
 type Reading {}
+type Alarm {}
 
 const epoch = Moment.from_seconds(1_798_761_600)
 
@@ -56,4 +57,10 @@ test "each type of failure can be named" {
   expect Layout.new(epoch, 41, 12, 12) fails BadLayout.too_many_bits(65)
   expect Generator<Reading>.new(layout, 8) fails OutOfRange { field: :worker, value: 8, .. }
   expect Generator<Reading>.resume(layout, 1, Id.from_bits(42)) fails BadResume.other_worker(5)
+}
+
+test "a worker's kinds are counted apart, so two can have the same number" {
+  (reading, _) = Generator<Reading>.new(layout, worker: 5).next(epoch)
+  (alarm, _) = Generator<Alarm>.new(layout, worker: 5).next(epoch)
+  expect reading.bits == alarm.bits
 }
