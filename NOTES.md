@@ -1,18 +1,21 @@
 # Notes
 
 ## Open questions
-- **Is there one generator for each worker, or one for each kind?** The spec gives a worker "a small generator value", and tags identifiers by kind. Here a worker has one for each kind, so that it can resume from its greatest key in that kind's own table. The rules below hold within a kind. An order and a customer may have the same number, though never the same type, and a customer's key can be less than an earlier order's. One generator for all kinds would make "each worker's identifiers strictly increase" true across kinds too, but a worker would have to resume from its greatest key in any table.
-- **Should `max_lead` stop a worker after its clock has wrongly jumped forward?** It does. After one reading that's ten years ahead, a worker uses up that tick's counter, and is then refused for ten years, unless it's resumed without the limit. Refusing a large jump would prevent that, but would also refuse a sensor that had really been switched off for that long.
-- **Should copying a generator be a compile error?** It isn't, since the spec calls it a value, so a copy silently repeats identifiers. As a `unique type` it couldn't be copied, but nor could it be compared, and `next` would have to use up the old generator, or give way to `issue`.
+None.
 
 ## Rules that must always hold
+A worker has one generator for each kind, and these hold within a kind.
+
 1. Under one layout, two workers with different numbers never issue the same identifier.
 2. Each of a worker's identifiers is greater than the one before, whatever its clock does and however many it issues in a tick.
-3. A worker that resumes from its last identifier carries on as if it had never stopped.
+3. A worker that resumes from its last identifier carries on as if it had never stopped, except that a reserving one has to reserve again.
 4. Unpacking an identifier gives back the time, worker and counter that were packed.
 5. A value that's too wide for its field is refused, and a refusal changes nothing.
 6. An identifier's text reads back as that identifier, and texts sort as their identifiers do.
 7. An order's identifier can't be passed as a customer's.
+8. A reserving worker never issues above its confirmed mark. So wherever it crashes, and whatever its clock does, resuming from its greatest saved mark never repeats an identifier or goes back.
+9. Once the mark that a refusal gave is confirmed, issuing at the same clock reading succeeds.
+10. A reserving worker's refusals change nothing, and its confirmed mark never falls.
 
 ## Other rules
 - Ticks are counted from the layout's epoch, and not from 1970, so an epoch needn't be a whole number of ticks.
@@ -20,3 +23,12 @@
 - `max_lead` limits only borrowing. After a step back of any size, what's left of the last tick's counter is still used.
 - `unpack` and `time_of` return none for an identifier that's wider than the layout. `time_of` and `start_of` return none for a time that a Moment can't hold.
 - `parse` accepts no spaces, hyphens or missing zeros, and no number above 64 bits.
+- The owner has settled that two kinds may share a number, that a forward jump of the clock is believed even where `max_lead` then stops the worker, and that a generator is a value that can be copied. README.md has to warn of each.
+
+### Reserving
+- A reserving worker starts or resumes as a plain one does, with a span too, and with nothing reserved. A negative span is refused, without a panic. If the worker number or the last identifier is wrong too, that's what is reported.
+- It issues just what a plain worker would. If that's above its confirmed mark, or it has none, it refuses and gives the mark to save. A plain worker's refusals come first.
+- The mark to save has a full counter. Its tick is the latest of the next identifier's, the confirmed mark's, and the one that holds the clock reading plus the span (or the layout's last, if that's earlier).
+- The clock reading plus the span is exact, even where it's later than any Moment.
+- Asking for the mark changes nothing and ignores `max_lead`. It's refused just when a plain worker with no `max_lead` would be.
+- Confirming takes any identifier of the worker's, even one whose counter isn't full. One that's no greater than the confirmed mark changes nothing. Another worker's, or one that's wider than the layout, is refused as `resume` refuses it, however low it is.
