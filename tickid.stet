@@ -7,6 +7,7 @@ must not panic
 import ./generator
 import ./id
 import ./layout
+import ./reserving
 
 pub type Id<Kind> = id.Id<Kind>
 
@@ -20,3 +21,6 @@ pub type Generator<Kind> = generator.Generator<Kind>
 pub type Refusal = generator.Refusal
 pub type BadResume = generator.BadResume
 pub type Lead = generator.Lead
+
+pub type ReservingGenerator<Kind> = reserving.ReservingGenerator<Kind>
+pub type NegativeSpan = reserving.NegativeSpan
