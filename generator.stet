@@ -155,6 +155,12 @@ pub fn Generator.issue(edit self, now: Moment) -> Id<Kind> fails Refusal {
   id
 }
 
+// Returns the tick that the next identifier would have if there were no max_lead. If it's the
+// clock's, it may be too wide to pack.
+internal fn Generator.next_tick_without_limit(self, now: Moment) -> Int fails Refusal {
+  Generator { ..self, max_lead: none }.next_parts(now).tick
+}
+
 fn Generator.next_parts(self, now: Moment) -> Parts fails Refusal {
   clock_tick = @layout.tick_at(now)
   if @last is some(last) and clock_tick <= last.tick {

@@ -143,6 +143,11 @@ pub fn Layout.tick_at(self, moment: Moment) -> Int {
   (moment.micros() - @epoch.micros()).floor_div(@tick_length.micros())
 }
 
+// Returns the tick that holds `moment + span`, without clamping that sum to a Moment's range.
+internal fn Layout.tick_after(self, moment: Moment, span: Duration) -> Int {
+  (moment.micros() + span.micros() - @epoch.micros()).floor_div(@tick_length.micros())
+}
+
 // Returns when a tick starts, or none if a Moment can't hold that, since a wide time field can
 // count further than a Moment's 18,000 years.
 pub fn Layout.start_of(self, tick: Int) -> Moment? {

@@ -2,9 +2,9 @@
 
 must not panic
 
-import ./generator { BadResume, Generator, Lead }
+import ./generator { BadResume, Generator, Lead, Refusal }
 import ./id { Id }
-import ./layout { Layout, OutOfRange }
+import ./layout { Layout, OutOfRange, Parts }
 
 // Issues what a Generator would, but only up to a mark that its user has saved and confirmed. Like
 // a Generator, it's a plain value, so keep just one for each worker and kind.
@@ -50,6 +50,26 @@ fn start<Kind>(plain: Generator<Kind>, span: Duration) -> ReservingGenerator<Kin
     fails NegativeSpan {
   if span < 0s { fail NegativeSpan { span } }
   ReservingGenerator { plain, span, confirmed: none }
+}
+
+// Returns the mark to save at this clock reading, so that it can be saved before it's needed. This
+// ignores max_lead, so it never fails with :too_far_ahead.
+pub fn ReservingGenerator.mark_to_save(self, now: Moment) -> Id<Kind> fails Refusal {
+  layout = @plain.layout
+  end_of_span = min(layout.tick_after(now, @span), layout.largest(:time))
+  var tick = max(@plain.next_tick_without_limit(now), end_of_span)
+  if @confirmed is some(mark) and layout.unpack(mark) is some(parts) {
+    tick = max(tick, parts.tick)
+  }
+
+  // The worker and the counter always fit, so only the tick can be too wide.
+  layout.pack<Kind>(Parts {
+    tick,
+    worker: @plain.worker,
+    counter: layout.largest(:counter),
+  }) catch _ {
+    fail :out_of_time
+  }
 }
 
 // Tells the worker that a mark has been saved. Saves can finish in any order, so a mark that's no
