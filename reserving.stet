@@ -23,6 +23,14 @@ NegativeSpan is Shown {
   fn text(self) -> Text { "a span has to be 0s or more, not {@span}" }
 }
 
+// The next identifier isn't reserved. Save this mark, confirm it, and try again. It's a type of its
+// own, since another case in Refusal would break the programs that match each one.
+pub data Unreserved<Kind> { mark: Id<Kind> }
+
+Unreserved<Kind> is Shown {
+  fn text(self) -> Text { "the mark {@mark} has to be saved and confirmed first" }
+}
+
 // Starts a worker that has never issued an identifier of this kind. Each of its marks will reach
 // `span` ahead of the clock.
 pub fn ReservingGenerator.new(
@@ -50,6 +58,22 @@ fn start<Kind>(plain: Generator<Kind>, span: Duration) -> ReservingGenerator<Kin
     fails NegativeSpan {
   if span < 0s { fail NegativeSpan { span } }
   ReservingGenerator { plain, span, confirmed: none }
+}
+
+// Returns the identifier that a Generator would, if it's reserved, and the generator to use next.
+pub fn ReservingGenerator.next(self, now: Moment) -> (Id<Kind>, ReservingGenerator<Kind>)
+    fails Refusal | Unreserved<Kind> {
+  (id, plain) = @plain.next(now)
+  if not @has_reserved(id) { fail Unreserved { mark: @mark_to_save(now) } }
+  (id, ReservingGenerator { ..self, plain })
+}
+
+// Does what `next` does, but replaces this generator, so that the old one can't be used by mistake.
+pub fn ReservingGenerator.issue(edit self, now: Moment) -> Id<Kind>
+    fails Refusal | Unreserved<Kind> {
+  (id, next) = @next(now)
+  self = next
+  id
 }
 
 // Returns the mark to save at this clock reading, so that it can be saved before it's needed. This

@@ -17,6 +17,25 @@ fn resumed(last: Id<Reading>, max_lead: Lead? = none) -> ReservingGenerator<Read
   ReservingGenerator.resume(small, 1, last, 10s, max_lead)
 }
 
+// Returns the mark that the worker asks for when it's refused, which has to change nothing.
+fn refusal_at(edit sensor: ReservingGenerator<Reading>, elapsed: Duration) -> Id<Reading> {
+  before = sensor
+  _ = sensor.issue(epoch + elapsed) catch Unreserved { mark } {
+    expect sensor == before
+    return mark
+  }
+
+  panic("it should have been refused")
+}
+
+// A worker that has confirmed (15, 3) and issued (5, 0).
+fn running_sensor() -> ReservingGenerator<Reading> {
+  var sensor = new_sensor()
+  sensor.confirm(own(15, 3))
+  expect sensor.issue(epoch + 5s) == own(5, 0)
+  sensor
+}
+
 test "a worker starts and resumes with nothing reserved" {
   expect new_sensor().confirmed is none and resumed(own(15, 3)).confirmed is none
 }
@@ -95,4 +114,94 @@ test "asking is refused when there's no next identifier" {
   expect new_sensor().mark_to_save(epoch - 1s) fails :before_epoch
   expect new_sensor().mark_to_save(epoch + 256s) fails :out_of_time
   expect resumed(own(255, 3)).mark_to_save(epoch + 250s) fails :out_of_time
+}
+
+test "a worker fills its reservation, and then needs another" {
+  var sensor = new_sensor()
+  for _ in 0..2 { expect refusal_at(edit sensor, 5s) == own(15, 3) }
+  sensor.confirm(own(15, 3))
+  expect sensor.issue(epoch + 5s) == own(5, 0)
+  for counter in 0..4 { expect sensor.issue(epoch + 15s) == own(15, counter) }
+  expect refusal_at(edit sensor, 15s) == own(25, 3)
+  sensor.confirm(own(25, 3))
+  expect sensor.issue(epoch + 15s) == own(16, 0)
+}
+
+test "next returns a new worker, and leaves the old one as it was" {
+  first = running_sensor()
+  (a, second) = first.next(epoch + 5s)
+  (b, _) = second.next(epoch + 5s)
+  expect a == own(5, 1) and b == own(5, 2) and first == running_sensor()
+  expect second.next(epoch + 16s) fails Unreserved { mark } and mark == own(26, 3)
+}
+
+test "after each crash it carries on above its mark, even with the clock before the epoch" {
+  for (tick, elapsed) in [(16, 6s), (17, 6s), (18, -100s)] {
+    var sensor = resumed(own(tick - 1, 3))
+    expect refusal_at(edit sensor, elapsed) == own(tick, 3)
+    sensor.confirm(own(tick, 3))
+    expect sensor.issue(epoch + elapsed) == own(tick, 0)
+  }
+}
+
+test "marks can be saved in the background, and confirmed in any order" {
+  var sensor = running_sensor()
+  expect sensor.mark_to_save(epoch + 12s) == own(22, 3)
+  expect sensor.mark_to_save(epoch) == own(15, 3)
+  sensor.confirm(own(22, 3))
+  sensor.confirm(own(15, 3))
+  expect sensor.confirmed == own(22, 3)
+  expect sensor.confirm(small.pack(Parts { tick: 30, worker: 2, counter: 0 })) fails :other_worker(
+    2
+  )
+  expect sensor.confirm(Id.from_bits(4096)) fails :outside_layout
+  expect sensor.issue(epoch + 22s) == own(22, 0)
+  expect refusal_at(edit sensor, 23s) == own(33, 3)
+}
+
+test "a wild reading leaves no trace if its mark is ignored" {
+  var sensor = running_sensor()
+  expect refusal_at(edit sensor, 200s) == own(210, 3)
+  expect sensor.issue(epoch + 6s) == own(6, 0)
+}
+
+test "the limit on borrowing comes first, and applies after resuming from a mark" {
+  var sensor = resumed(own(15, 3), max_lead: 2s)
+  expect sensor.issue(epoch + 6s) fails :too_far_ahead(retry_at) and retry_at == epoch + 14s
+  expect sensor.mark_to_save(epoch + 6s) == own(16, 3)
+  expect refusal_at(edit sensor, 14s) == own(24, 3)
+  sensor.confirm(own(16, 3))
+  expect sensor.issue(epoch + 13s) fails :too_far_ahead(_)
+  expect sensor.issue(epoch + 14s) == own(16, 0)
+}
+
+test "issuing is refused outside the layout's time, whatever is reserved" {
+  var sensor = new_sensor(), spent = resumed(own(255, 3))
+  if each(false, true) {
+    sensor.confirm(own(255, 3))
+    spent.confirm(own(255, 3))
+  }
+
+  expect sensor.issue(epoch - 1s) fails :before_epoch
+  expect sensor.issue(epoch + 256s) fails :out_of_time
+  expect spent.issue(epoch + 250s) fails :out_of_time
+}
+
+test "a confirmed mark whose counter isn't full reserves only that far" {
+  var sensor = new_sensor(span: 0s)
+  sensor.confirm(own(5, 1))
+  for counter in 0..2 { expect sensor.issue(epoch + 5s) == own(5, counter) }
+  expect refusal_at(edit sensor, 5s) == own(5, 3)
+}
+
+test "a plain worker switches by resuming from its last identifier, and skips none" {
+  (last, _) = Generator<Reading>.new(small, 1).next(epoch + 5s)
+  var sensor = resumed(last)
+  sensor.confirm(refusal_at(edit sensor, 5s))
+  expect sensor.issue(epoch + 5s) == own(5, 1)
+}
+
+test "the refusal says which mark to save" {
+  expect "{Unreserved { mark: own(15, 3) }}"
+    == "the mark 000000000007Q has to be saved and confirmed first"
 }
