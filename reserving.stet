@@ -24,11 +24,15 @@ NegativeSpan is Shown {
 }
 
 // The next identifier isn't reserved. Save this mark, confirm it, and try again. It's a type of its
-// own, since another case in Refusal would break the programs that match each one.
-pub data Unreserved<Kind> { mark: Id<Kind> }
+// own, since another case in Refusal would break the programs that match each one. It isn't a
+// record, since an importer's pattern can't name one through a generic alias.
+pub type Unreserved<Kind> = | unreserved(mark: Id<Kind>)
 
 Unreserved<Kind> is Shown {
-  fn text(self) -> Text { "the mark {@mark} has to be saved and confirmed first" }
+  fn text(self) -> Text {
+    :unreserved(mark) = self
+    "the mark {mark} has to be saved and confirmed first"
+  }
 }
 
 // Starts a worker that has never issued an identifier of this kind. Each of its marks will reach
@@ -64,7 +68,7 @@ fn start<Kind>(plain: Generator<Kind>, span: Duration) -> ReservingGenerator<Kin
 pub fn ReservingGenerator.next(self, now: Moment) -> (Id<Kind>, ReservingGenerator<Kind>)
     fails Refusal | Unreserved<Kind> {
   (id, plain) = @plain.next(now)
-  if not @has_reserved(id) { fail Unreserved { mark: @mark_to_save(now) } }
+  if not @has_reserved(id) { fail :unreserved(@mark_to_save(now)) }
   (id, ReservingGenerator { ..self, plain })
 }
 

@@ -20,7 +20,7 @@ fn resumed(last: Id<Reading>, max_lead: Lead? = none) -> ReservingGenerator<Read
 // Returns the mark that the worker asks for when it's refused, which has to change nothing.
 fn refusal_at(edit sensor: ReservingGenerator<Reading>, elapsed: Duration) -> Id<Reading> {
   before = sensor
-  _ = sensor.issue(epoch + elapsed) catch Unreserved { mark } {
+  _ = sensor.issue(epoch + elapsed) catch :unreserved(mark) {
     expect sensor == before
     return mark
   }
@@ -132,7 +132,7 @@ test "next returns a new worker, and leaves the old one as it was" {
   (a, second) = first.next(epoch + 5s)
   (b, _) = second.next(epoch + 5s)
   expect a == own(5, 1) and b == own(5, 2) and first == running_sensor()
-  expect second.next(epoch + 16s) fails Unreserved { mark } and mark == own(26, 3)
+  expect second.next(epoch + 16s) fails :unreserved(mark) and mark == own(26, 3)
 }
 
 test "after each crash it carries on above its mark, even with the clock before the epoch" {
@@ -202,6 +202,6 @@ test "a plain worker switches by resuming from its last identifier, and skips no
 }
 
 test "the refusal says which mark to save" {
-  expect "{Unreserved { mark: own(15, 3) }}"
+  expect "{Unreserved.unreserved(own(15, 3))}"
     == "the mark 000000000007Q has to be saved and confirmed first"
 }

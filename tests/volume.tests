@@ -1,5 +1,5 @@
 // The usual layout at its real size, where a counter takes 4,096 identifiers to fill.
-import tickid { Generator, Id, Layout, Parts }
+import tickid { Generator, Id, Layout, Parts, ReservingGenerator }
 
 type Order {}
 
@@ -27,4 +27,47 @@ test "all 1,024 workers issue at the same moment without colliding" {
   }
 
   expect seen.size == 1024 * 50
+}
+
+// Issues an identifier, and saves and confirms a mark only if it's refused.
+fn issue_saving(
+  edit sensor: ReservingGenerator<Order>,
+  edit saved: List<Id<Order>>,
+  now: Moment,
+) -> Id<Order> {
+  sensor.issue(now) catch :unreserved(mark) {
+    saved.push(mark)
+    sensor.confirm(mark)
+    sensor.issue(now)
+  }
+}
+
+test "a sensor that reserves an hour at a time saves 24 marks in a day" {
+  var sensor = ReservingGenerator<Order>.new(layout, worker: 7, span: 1h)
+  var plain = Generator<Order>.new(layout, worker: 7), saved = List<Id<Order>>()
+  for second in 0..86_400 {
+    now = epoch + second * 1s
+    id = issue_saving(edit sensor, edit saved, now)
+    expect id == plain.issue(now)
+  }
+
+  expect saved.size == 24
+}
+
+test "a sensor that crashes every second doesn't build up a lead" {
+  var saved = List<Id<Order>>(), issued = List<Id<Order>>()
+  for second in 0..1000 {
+    var sensor = match saved.max() {
+      some(mark) => ReservingGenerator.resume(layout, worker: 7, last: mark, span: 60s)
+      none => ReservingGenerator<Order>.new(layout, worker: 7, span: 60s)
+    }
+
+    now = epoch + second * 1s
+    id = issue_saving(edit sensor, edit saved, now)
+    expect layout.time_of(id) == if second == 0 { epoch } else { now + 59.001s }
+    if issued.last() is some(last) { expect last < id }
+    issued.push(id)
+  }
+
+  expect saved.size == 1000
 }

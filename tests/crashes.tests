@@ -1,0 +1,154 @@
+// Runs a reserving worker through clock steps, slow or lost saves and crashes, beside a model
+// that's made of a plain worker and the rules for marks.
+import tickid { Generator, Id, Layout, Lead, Refusal, ReservingGenerator }
+
+type Reading {}
+
+// Everything is small, so that counters fill, time runs out and clocks go back past the epoch.
+type TimeBits = Int where 0 <= it <= 5
+type CounterBits = Int where 0 <= it <= 2
+type Shift = Int where -25 <= it <= 40
+type Ms = Int where 0 <= it <= 45
+type Count = Int where 1 <= it <= 12
+
+// A save's number picks one of those that are under way. It may finish with nobody confirming it.
+type Step = burst(Count) | move_clock(Shift) | ask | finish_save(u8, is_confirmed: Bool) | crash
+
+type Outcome = issued(Id<Reading>) | unreserved(Id<Reading>) | refused(Refusal)
+
+const epoch_ms = 5000
+const tick_ms = 10
+const worker = 1
+
+data Model { plain: Generator<Reading>, span_ms: Int, confirmed: Id<Reading>? = none }
+
+// Takes the first mark that covers the next identifier, the span and the confirmed mark.
+fn Model.mark(self, unlimited: Generator<Reading>, clock_ms: Int) -> Id<Reading> {
+  (next, _) = unlimited.next(Moment.from_ms(clock_ms))
+  ticks = 1 << @plain.layout.time_bits
+  counters = 1 << @plain.layout.counter_bits
+  for tick in 0..ticks {
+    mark = Id<Reading>.from_bits(u64((tick * 4 + worker + 1) * counters - 1))
+    covers_span = clock_ms + @span_ms < epoch_ms + (tick + 1) * tick_ms or tick == ticks - 1
+    if covers_span and mark >= next and mark >= (@confirmed else mark) { return mark }
+  }
+
+  panic("the last tick covers everything")
+}
+
+data Sensor {
+  generator: ReservingGenerator<Reading>,
+  model: Model,
+  clock_ms: Int = epoch_ms,
+  resume_point: Id<Reading>? = none,  // What the worker last issued or resumed from.
+  saving: List<Id<Reading>> = [],
+  saved: List<Id<Reading>> = [],
+  issued: List<Id<Reading>> = [],
+}
+
+fn Sensor.now(self) -> Moment { Moment.from_ms(@clock_ms) }
+
+fn Sensor.expected_mark(self) -> Id<Reading> fails Refusal {
+  layout = @model.plain.layout
+  unlimited = match @resume_point {
+    some(last) => Generator.resume(layout, worker, last) catch _ { panic("it's the worker's own") }
+    none => Generator<Reading>.new(layout, worker) catch _ { panic("the worker's number fits") }
+  }
+
+  @model.mark(unlimited, @clock_ms)
+}
+
+fn Sensor.expected_outcome(edit self) -> Outcome {
+  (id, plain) = @model.plain.next(@now()) catch refusal { return :refused(refusal) }
+  if @model.confirmed is some(mark) and id <= mark {
+    @model.plain = plain
+    return :issued(id)
+  }
+
+  :unreserved(@expected_mark())
+}
+
+fn Sensor.issue(edit self) {
+  before = @generator
+  outcome = Outcome.issued(@generator.issue(@now())) catch failure {
+    match failure {
+      Refusal(refusal) => Outcome.refused(refusal)
+      :unreserved(mark) => Outcome.unreserved(mark)
+    }
+  }
+
+  expect outcome == @expected_outcome()
+  match outcome {
+    :issued(id) => {
+      expect @issued.all(earlier => earlier < id) and @saved.any(mark => id <= mark)
+      @issued.push(id)
+      @resume_point = id
+    }
+    :unreserved(mark) => {
+      expect @generator == before
+      @saving.push_unique(mark)
+    }
+    :refused(_) => expect @generator == before
+  }
+}
+
+fn Sensor.ask(edit self) {
+  mark = @generator.mark_to_save(@now()) catch refusal {
+    expect @expected_mark() fails expected and refusal == expected
+    return
+  }
+
+  expect mark == @expected_mark()
+  @saving.push(mark)
+}
+
+fn Sensor.finish_save(edit self, which: u8, is_confirmed: Bool) {
+  if @saving.is_empty() { return }
+  mark = @saving.remove(Int(which) % @saving.size)
+  @saved.push(mark)
+  if not is_confirmed { return }
+  @generator.confirm(mark)
+  @model.confirmed = max(mark, @model.confirmed else mark)
+}
+
+// Saves that were under way may still finish afterward, as a database's can.
+fn Sensor.crash(edit self) {
+  plain = @model.plain
+  span = @model.span_ms * 1ms
+  @model.confirmed = none
+  @resume_point = @saved.max()
+  if @resume_point is some(mark) {
+    @generator = ReservingGenerator.resume(plain.layout, worker, mark, span, plain.max_lead)
+    @model.plain = Generator.resume(plain.layout, worker, mark, plain.max_lead)
+  } else {
+    @generator = ReservingGenerator.new(plain.layout, worker, span, plain.max_lead)
+    @model.plain = Generator.new(plain.layout, worker, plain.max_lead)
+  }
+}
+
+test "a reserving worker follows the model, and never goes back after a crash" (
+  time_bits: TimeBits,
+  counter_bits: CounterBits,
+  span_ms: Ms,
+  lead_ms: Ms?,
+  steps: List<Step>,
+) {
+  layout = Layout.new(Moment.from_ms(epoch_ms), time_bits, 2, counter_bits, tick_ms * 1ms)
+  max_lead = lead_ms.map(ms => Lead(ms * 1ms))
+  var sensor = Sensor {
+    generator: ReservingGenerator.new(layout, worker, span_ms * 1ms, max_lead),
+    model: Model { plain: Generator.new(layout, worker, max_lead), span_ms },
+  }
+
+  for step in steps {
+    match step {
+      :burst(count) => for _ in 0..count { sensor.issue() }
+      :move_clock(shift) => sensor.clock_ms += shift
+      :ask => sensor.ask()
+      :finish_save(which, is_confirmed) => sensor.finish_save(which, is_confirmed)
+      :crash => sensor.crash()
+    }
+
+    expect sensor.generator.confirmed == sensor.model.confirmed
+  }
+}
