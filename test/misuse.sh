@@ -21,6 +21,7 @@ pub type Order {}
 pub type Customer {}
 pub type Id<Kind> = tickid.Id<Kind>
 pub type Generator<Kind> = tickid.Generator<Kind>
+pub type Reserving<Kind> = tickid.ReservingGenerator<Kind>
 pub type Layout = tickid.Layout
 
 pub fn cancel(_order: Id<Order>) {}
@@ -69,13 +70,23 @@ only_orders type-mismatch 'pub fn f(g: Generator<KIND>, now: Moment) { cancel(g.
 only_orders type-mismatch \
   'pub fn f(g: Generator<KIND>, now: Moment) -> Generator<Order> { g.next(now).1 }'
 
+# A reserving worker's marks and identifiers are of its own kind too.
+only_orders type-mismatch 'pub fn f(edit g: Reserving<Order>, mark: Id<KIND>) { g.confirm(mark) }'
+only_orders type-mismatch \
+  'pub fn f(l: Layout, id: Id<KIND>) -> Reserving<Order> { Reserving.resume(l, 0, id, 1s) }'
+only_orders type-mismatch 'pub fn f(g: Reserving<KIND>, at: Moment) { cancel(g.mark_to_save(at)) }'
+only_orders type-mismatch 'pub fn f(edit g: Reserving<KIND>, now: Moment) { cancel(g.issue(now)) }'
+
+# The plain generator inside it would issue with nothing reserved.
+refused private-field 'pub fn f(g: Reserving<Order>, now: Moment) { cancel(g.plain.next(now).0) }'
+
 # A number or a text becomes an identifier only by a call that says so.
 compiles 'pub fn f(id: Id<Customer>) { cancel(Id.from_bits(id.bits)) }'
 refused type-mismatch 'pub fn f(id: Id<Customer>) { cancel(id.bits) }'
 refused type-mismatch 'pub fn f(id: Id<Customer>) { cancel(id.text()) }'
 refused private-field 'pub fn f(id: Id<Customer>) { cancel(Id { ..id }) }'
 
-# The proofs of rules 1 to 3 suppose that only the package's calls change these fields.
+# The proofs of rules 1 to 3 and 8 to 10 suppose that only the package's calls change these fields.
 read_only() {
   type=$1
   shift
@@ -87,6 +98,7 @@ read_only() {
 
 read_only 'Id<Order>' bits
 read_only 'Generator<Order>' layout worker max_lead last
+read_only 'Reserving<Order>' span confirmed
 read_only Layout epoch tick_length time_bits worker_bits counter_bits
 
 [ "$failures" -eq 0 ]

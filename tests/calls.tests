@@ -1,6 +1,7 @@
 // Uses the calls in README.md's table as an importer would, by their labels and with their
 // defaults. The tests beside the code would still pass if one of them stopped being public.
 import tickid { BadLayout, BadResume, Field, Generator, Id, Layout, OutOfRange, Parts, Refusal }
+import tickid { NegativeSpan, ReservingGenerator }
 
 type Reading {}
 type Alarm {}
@@ -63,4 +64,45 @@ test "a worker's kinds are counted apart, so two can have the same number" {
   (reading, _) = Generator<Reading>.new(layout, worker: 5).next(epoch)
   (alarm, _) = Generator<Alarm>.new(layout, worker: 5).next(epoch)
   expect reading.bits == alarm.bits
+}
+
+test "a reserving worker issues once its mark is confirmed" {
+  var sensor = ReservingGenerator<Reading>.new(layout, worker: 5, span: 1m)
+  mark = sensor.mark_to_save(now: epoch)
+  expect sensor.next(now: epoch) fails :unreserved(needed) and needed == mark
+  sensor.confirm(mark: mark)
+  expect sensor.confirmed == mark and sensor.span == 1m
+  expect sensor.issue(now: epoch).bits == 0b101_0
+  expect ReservingGenerator<Reading>.new(layout, 5, span: -1s) fails NegativeSpan { .. }
+}
+
+test "a reserving worker has no limit on borrowing unless one is given" {
+  mark = layout.pack<Reading>(Parts { tick: 99, worker: 5, counter: 1 })
+  expect ReservingGenerator.resume(layout, worker: 5, last: mark, span: 1m)
+    == ReservingGenerator.resume(layout, worker: 5, last: mark, span: 1m, max_lead: none)
+  expect ReservingGenerator<Reading>.new(layout, worker: 5, span: 1m)
+    == ReservingGenerator<Reading>.new(layout, worker: 5, span: 1m, max_lead: none)
+}
+
+// Its matches have no `else`, so this stops compiling if a plain worker gains a way to fail.
+fn resume_and_issue(last: Id<Reading>, now: Moment) -> Str fails nothing {
+  var sensor = Generator.resume(layout, 5, last) catch problem {
+    return match problem {
+      :outside_layout | :other_worker(_) => "can't resume"
+    }
+  }
+
+  _ = sensor.issue(now) catch refusal {
+    return match refusal {
+      :before_epoch | :out_of_time | :too_far_ahead(_) => "can't issue"
+    }
+  }
+
+  "issued"
+}
+
+test "a program can handle each of a plain worker's refusals by name" {
+  expect resume_and_issue(Id.from_bits(0), epoch) == "can't resume"
+  expect resume_and_issue(Id.from_bits(42), epoch + 48h) == "can't issue"
+  expect resume_and_issue(Id.from_bits(42), epoch) == "issued"
 }
