@@ -155,13 +155,15 @@ pub fn Generator.issue(edit self, now: Moment) -> Id<Kind> fails Refusal {
   id
 }
 
-// Returns the tick that the next identifier would have if there were no max_lead. If it's the
-// clock's, it may be too wide to pack.
-internal fn Generator.next_tick_without_limit(self, now: Moment) -> Int fails Refusal {
-  Generator { ..self, max_lead: none }.next_parts(now).tick
+internal fn Generator.without_limit(self) -> Generator<Kind> {
+  claim result.max_lead is none
+  claim result.layout == @layout and result.worker == @worker and result.last == @last
+
+  Generator { ..self, max_lead: none }
 }
 
-fn Generator.next_parts(self, now: Moment) -> Parts fails Refusal {
+// If the tick is the clock's, it may be too wide to pack.
+internal fn Generator.next_parts(self, now: Moment) -> Parts fails Refusal {
   clock_tick = @layout.tick_at(now)
   if @last is some(last) and clock_tick <= last.tick {
     if last.counter < @layout.largest(:counter) {

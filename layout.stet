@@ -145,6 +145,8 @@ pub fn Layout.tick_at(self, moment: Moment) -> Int {
 
 // Returns the tick that holds `moment + span`, without clamping that sum to a Moment's range.
 internal fn Layout.tick_after(self, moment: Moment, span: Duration) -> Int {
+  claim @start_micros(result) <= moment.micros() + span.micros() < @start_micros(result + 1)
+
   (moment.micros() + span.micros() - @epoch.micros()).floor_div(@tick_length.micros())
 }
 

@@ -14,6 +14,29 @@ pub type ReservingGenerator<Kind> {
   pub readonly span: Duration,
   pub readonly confirmed: Id<Kind>?,
 }
+  claim @span >= 0s
+  claim if @confirmed is some(mark) {
+    @plain.layout.unpack(mark) is some(parts) and parts.worker == @plain.worker
+  }
+
+  // No method, even one that's added later, lowers the confirmed mark or moves the worker past it.
+  claim every method {
+    if old @confirmed is some(before) { @confirmed is some(after) and before <= after }
+  }
+
+  claim every method {
+    @plain.last == old @plain.last
+      or (@plain.last is some(last)
+        and @confirmed is some(mark)
+        and @plain.layout.number(last) <= mark.bits)
+  }
+
+  // Nor does one make it another worker, or let it forget its place.
+  claim every method {
+    @plain.layout == old @plain.layout
+      and @plain.worker == old @plain.worker
+      and if old @plain.last is some(before) { @plain.last is some(after) and before <= after }
+  }
 
 ReservingGenerator is Equal
 
@@ -43,6 +66,19 @@ pub fn ReservingGenerator.new(
   span: Duration,
   max_lead: Lead? = none,
 ) -> ReservingGenerator<Kind> fails OutOfRange | NegativeSpan {
+  claim succeeds == (Generator<Kind>.new(layout, worker, max_lead) succeeds and span >= 0s)
+  claim if succeeds {
+    result.plain == Generator<Kind>.new(layout, worker, max_lead)
+      and result.span == span
+      and result.confirmed is none
+  }
+
+  claim if Generator<Kind>.new(layout, worker, max_lead) fails expected {
+    fails OutOfRange(error) and error == expected
+  } else if span < 0s {
+    fails NegativeSpan(error) and error.span == span
+  }
+
   start(Generator<Kind>.new(layout, worker, max_lead), span)
 }
 
@@ -55,6 +91,19 @@ pub fn ReservingGenerator.resume(
   span: Duration,
   max_lead: Lead? = none,
 ) -> ReservingGenerator<Kind> fails BadResume | NegativeSpan {
+  claim succeeds == (Generator.resume(layout, worker, last, max_lead) succeeds and span >= 0s)
+  claim if succeeds {
+    result.plain == Generator.resume(layout, worker, last, max_lead)
+      and result.span == span
+      and result.confirmed is none
+  }
+
+  claim if Generator.resume(layout, worker, last, max_lead) fails expected {
+    fails BadResume(error) and error == expected
+  } else if span < 0s {
+    fails NegativeSpan(error) and error.span == span
+  }
+
   start(Generator.resume(layout, worker, last, max_lead), span)
 }
 
@@ -67,6 +116,20 @@ fn start<Kind>(plain: Generator<Kind>, span: Duration) -> ReservingGenerator<Kin
 // Returns the identifier that a Generator would, if it's reserved, and the generator to use next.
 pub fn ReservingGenerator.next(self, now: Moment) -> (Id<Kind>, ReservingGenerator<Kind>)
     fails Refusal | Unreserved<Kind> {
+  claim succeeds
+    == (@plain.next(now) returns issued and @confirmed is some(mark) and issued.0 <= mark)
+  claim if succeeds {
+    @plain.next(now) == (result.0, result.1.plain)
+      and result.1.span == @span
+      and result.1.confirmed == @confirmed
+  }
+
+  claim if @plain.next(now) fails expected {
+    fails Refusal(refusal) and refusal == expected
+  } else if fails {
+    fails :unreserved(mark) and mark == @mark_to_save(now)
+  }
+
   (id, plain) = @plain.next(now)
   if not @has_reserved(id) { fail :unreserved(@mark_to_save(now)) }
   (id, ReservingGenerator { ..self, plain })
@@ -75,6 +138,13 @@ pub fn ReservingGenerator.next(self, now: Moment) -> (Id<Kind>, ReservingGenerat
 // Does what `next` does, but replaces this generator, so that the old one can't be used by mistake.
 pub fn ReservingGenerator.issue(edit self, now: Moment) -> Id<Kind>
     fails Refusal | Unreserved<Kind> {
+  claim if succeeds { (old self).next(now) == (result, self) }
+  claim if fails { self == old self }
+  claim if fails Refusal(refusal) { (old self).next(now) fails Refusal(same) and same == refusal }
+  claim if fails :unreserved(mark) {
+    (old self).next(now) fails :unreserved(same) and same == mark
+  }
+
   (id, next) = @next(now)
   self = next
   id
@@ -83,9 +153,23 @@ pub fn ReservingGenerator.issue(edit self, now: Moment) -> Id<Kind>
 // Returns the mark to save at this clock reading, so that it can be saved before it's needed. This
 // ignores max_lead, so it never fails with :too_far_ahead.
 pub fn ReservingGenerator.mark_to_save(self, now: Moment) -> Id<Kind> fails Refusal {
+  claim succeeds == (@plain.without_limit().next(now) succeeds)
+  claim if fails refusal {
+    refusal is :before_epoch | :out_of_time and @plain.without_limit().next(now) fails refusal
+  }
+
+  // Its tick is the earliest that would do.
+  claim if succeeds {
+    @plain.layout.unpack(result) is some(parts)
+      and parts.worker == @plain.worker
+      and parts.counter == @plain.layout.capacity(:counter) - 1
+      and @is_late_enough(parts.tick, now)
+      and not @is_late_enough(parts.tick - 1, now)
+  }
+
   layout = @plain.layout
   end_of_span = min(layout.tick_after(now, @span), layout.largest(:time))
-  var tick = max(@plain.next_tick_without_limit(now), end_of_span)
+  var tick = max(@plain.without_limit().next_parts(now).tick, end_of_span)
   if @confirmed is some(mark) and layout.unpack(mark) is some(parts) {
     tick = max(tick, parts.tick)
   }
@@ -103,6 +187,14 @@ pub fn ReservingGenerator.mark_to_save(self, now: Moment) -> Id<Kind> fails Refu
 // Tells the worker that a mark has been saved. Saves can finish in any order, so a mark that's no
 // greater than the confirmed one changes nothing.
 pub fn ReservingGenerator.confirm(edit self, mark: Id<Kind>) fails BadResume {
+  claim succeeds == (Generator.resume(@plain.layout, @plain.worker, mark) succeeds)
+  claim if fails problem {
+    self == old self and Generator.resume(@plain.layout, @plain.worker, mark) fails problem
+  }
+
+  claim if succeeds { @confirmed == max(mark, old @confirmed else mark) }
+  claim @plain == old @plain and @span == old @span
+
   // A mark is only any use if the worker could resume from it.
   _ = Generator.resume(@plain.layout, @plain.worker, mark)
   if not @has_reserved(mark) { @confirmed = mark }
@@ -110,4 +202,16 @@ pub fn ReservingGenerator.confirm(edit self, mark: Id<Kind>) fails BadResume {
 
 fn ReservingGenerator.has_reserved(self, id: Id<Kind>) -> Bool {
   @confirmed is some(mark) and id <= mark
+}
+
+// Whether a tick is no earlier than the next identifier's or the confirmed mark's, and either ends
+// after the clock plus the span or is the layout's last.
+spec fn ReservingGenerator.is_late_enough(self, tick: Int, now: Moment) -> Bool {
+  layout = @plain.layout
+  @plain.without_limit().next(now) returns issued
+    and layout.unpack(issued.0) is some(next)
+    and next.tick <= tick
+    and (if @confirmed is some(mark) { layout.unpack(mark) is some(parts) and parts.tick <= tick })
+    and (now.micros() + @span.micros() < layout.start_micros(tick + 1)
+      or tick == layout.capacity(:time) - 1)
 }
