@@ -46,15 +46,30 @@ NegativeSpan is Shown {
   fn text(self) -> Text { "a span has to be 0s or more, not {@span}" }
 }
 
-// The next identifier isn't reserved. Save this mark, confirm it, and try again. It's a type of its
-// own, since another case in Refusal would break the programs that match each one. It isn't a
-// record, since an importer's pattern can't name one through a generic alias.
-pub type Unreserved<Kind> = | unreserved(mark: Id<Kind>)
+// Why a reserving worker couldn't issue an identifier. The first three are Refusal's cases, and
+// adding the last one there would break the programs that match each of those.
+pub type ReservingRefusal<Kind> =
+  | before_epoch
+  | out_of_time
+  | too_far_ahead(retry_at: Moment)
+  | unreserved(mark: Id<Kind>)  // Save this mark, confirm it, and try again.
 
-Unreserved<Kind> is Shown {
+ReservingRefusal<Kind> is Shown {
   fn text(self) -> Text {
-    :unreserved(mark) = self
-    "the mark {mark} has to be saved and confirmed first"
+    match self {
+      :before_epoch => Refusal.before_epoch.text()
+      :out_of_time => Refusal.out_of_time.text()
+      :too_far_ahead(retry_at) => Refusal.too_far_ahead(retry_at).text()
+      :unreserved(mark) => "the mark {mark} has to be saved and confirmed first"
+    }
+  }
+}
+
+fn same_refusal<Kind>(refusal: Refusal) -> ReservingRefusal<Kind> {
+  match refusal {
+    :before_epoch => :before_epoch
+    :out_of_time => :out_of_time
+    :too_far_ahead(retry_at) => :too_far_ahead(retry_at)
   }
 }
 
@@ -115,7 +130,7 @@ fn start<Kind>(plain: Generator<Kind>, span: Duration) -> ReservingGenerator<Kin
 
 // Returns the identifier that a Generator would, if it's reserved, and the generator to use next.
 pub fn ReservingGenerator.next(self, now: Moment) -> (Id<Kind>, ReservingGenerator<Kind>)
-    fails Refusal | Unreserved<Kind> {
+    fails ReservingRefusal<Kind> {
   claim succeeds
     == (@plain.next(now) returns issued and @confirmed is some(mark) and issued.0 <= mark)
   claim if succeeds {
@@ -124,26 +139,28 @@ pub fn ReservingGenerator.next(self, now: Moment) -> (Id<Kind>, ReservingGenerat
       and result.1.confirmed == @confirmed
   }
 
-  claim if @plain.next(now) fails expected {
-    fails Refusal(refusal) and refusal == expected
-  } else if fails {
-    fails :unreserved(mark) and mark == @mark_to_save(now)
+  claim if fails refusal {
+    match refusal {
+      :before_epoch => @plain.next(now) fails :before_epoch
+      :out_of_time => @plain.next(now) fails :out_of_time
+      :too_far_ahead(retry_at) => @plain.next(now) fails :too_far_ahead(retry_at)
+      :unreserved(mark) => @plain.next(now) succeeds and mark == @mark_to_save(now)
+    }
   }
 
-  (id, plain) = @plain.next(now)
-  if not @has_reserved(id) { fail :unreserved(@mark_to_save(now)) }
+  (id, plain) = @plain.next(now) catch refusal { fail same_refusal<Kind>(refusal) }
+  if not @has_reserved(id) {
+    mark = @mark_to_save(now) catch refusal { fail same_refusal<Kind>(refusal) }
+    fail :unreserved(mark)
+  }
+
   (id, ReservingGenerator { ..self, plain })
 }
 
 // Does what `next` does, but replaces this generator, so that the old one can't be used by mistake.
-pub fn ReservingGenerator.issue(edit self, now: Moment) -> Id<Kind>
-    fails Refusal | Unreserved<Kind> {
+pub fn ReservingGenerator.issue(edit self, now: Moment) -> Id<Kind> fails ReservingRefusal<Kind> {
   claim if succeeds { (old self).next(now) == (result, self) }
-  claim if fails { self == old self }
-  claim if fails Refusal(refusal) { (old self).next(now) fails Refusal(same) and same == refusal }
-  claim if fails :unreserved(mark) {
-    (old self).next(now) fails :unreserved(same) and same == mark
-  }
+  claim if fails refusal { self == old self and (old self).next(now) fails refusal }
 
   (id, next) = @next(now)
   self = next
@@ -175,13 +192,8 @@ pub fn ReservingGenerator.mark_to_save(self, now: Moment) -> Id<Kind> fails Refu
   }
 
   // The worker and the counter always fit, so only the tick can be too wide.
-  layout.pack<Kind>(Parts {
-    tick,
-    worker: @plain.worker,
-    counter: layout.largest(:counter),
-  }) catch _ {
-    fail :out_of_time
-  }
+  full = Parts { tick, worker: @plain.worker, counter: layout.largest(:counter) }
+  layout.pack<Kind>(full) catch _ { fail :out_of_time }
 }
 
 // Tells the worker that a mark has been saved. Saves can finish in any order, so a mark that's no

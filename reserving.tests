@@ -201,7 +201,9 @@ test "a plain worker switches by resuming from its last identifier, and skips no
   expect sensor.issue(epoch + 5s) == own(5, 1)
 }
 
-test "the refusal says which mark to save" {
-  expect "{Unreserved.unreserved(own(15, 3))}"
+test "a refusal says what's wrong" {
+  expect "{ReservingRefusal.unreserved(own(15, 3))}"
     == "the mark 000000000007Q has to be saved and confirmed first"
+  refusal = each(Refusal.before_epoch, Refusal.out_of_time, Refusal.too_far_ahead(epoch))
+  expect "{same_refusal<Reading>(refusal)}" == "{refusal}"
 }

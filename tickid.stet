@@ -24,4 +24,4 @@ pub type Lead = generator.Lead
 
 pub type ReservingGenerator<Kind> = reserving.ReservingGenerator<Kind>
 pub type NegativeSpan = reserving.NegativeSpan
-pub type Unreserved<Kind> = reserving.Unreserved<Kind>
+pub type ReservingRefusal<Kind> = reserving.ReservingRefusal<Kind>

@@ -1,7 +1,7 @@
 // Tasks share one reserving worker, and save its marks while others go on issuing. A save takes
 // time, so the marks needn't be saved or confirmed in the order that they were asked for.
 import tasks
-import tickid { BadResume, Id, Layout, Refusal, ReservingGenerator, Unreserved }
+import tickid { BadResume, Id, Layout, Refusal, ReservingGenerator, ReservingRefusal }
 
 type Reading {}
 
@@ -21,7 +21,7 @@ type Device {
   labels: List<Id<Reading>> = [],
 }
 
-fn Device.issue(edit self, now: Moment) fails Refusal | Unreserved<Reading> {
+fn Device.issue(edit self, now: Moment) fails ReservingRefusal<Reading> {
   @labels.push(@generator.issue(now))
 }
 

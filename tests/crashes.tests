@@ -72,7 +72,9 @@ fn Sensor.issue(edit self) {
   before = @generator
   outcome = Outcome.issued(@generator.issue(@now())) catch failure {
     match failure {
-      Refusal(refusal) => Outcome.refused(refusal)
+      :before_epoch => Outcome.refused(:before_epoch)
+      :out_of_time => Outcome.refused(:out_of_time)
+      :too_far_ahead(retry_at) => Outcome.refused(:too_far_ahead(retry_at))
       :unreserved(mark) => Outcome.unreserved(mark)
     }
   }
