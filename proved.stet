@@ -3,7 +3,7 @@
 must not panic
 
 import ./base32
-import ./tickid { Field, Generator, Id, Layout, Lead, Parts }
+import ./tickid { Field, Generator, Id, Layout, Lead, Parts, ReservingGenerator }
 
 pub type Order {}
 
@@ -158,17 +158,183 @@ pub proof fn a_scan_misses_nothing(generator: Generator<Order>, from: Moment, no
   }
 }
 
+// What can happen to a reserving worker. A save needn't be of a mark that the worker asked for.
+pub type Event =
+  | issue(now: Moment)
+  | save(Id<Order>)
+  | confirm(Id<Order>)
+  | start(span: Duration, max_lead: Lead?)  // For the first time, or after a crash.
+
+// Runs a reserving worker whose user confirms nothing above the greatest saved mark, and resumes
+// from that. `switched_at` is its last identifier as a plain worker, if it has one.
+pub fn issue_through_crashes(
+  layout: Layout,
+  worker: Int,
+  switched_at: Id<Order>?,
+  events: [Event],
+) -> List<Id<Order>> {
+  claim every j in 0..result.size {
+    every i in 0..j { result[i] < result[j] }
+  }
+
+  claim if switched_at is some(first) {
+    every id in result { first < id }
+  }
+
+  var ids = List<Id<Order>>(), saved = switched_at
+  var running: ReservingGenerator<Order>? = none
+  for event in events {
+    invariant every id in ids { saved is some(greatest) and id <= greatest }
+    invariant if switched_at is some(first) { saved is some(greatest) and first <= greatest }
+    invariant if running is some(sensor) {
+      sensor.plain.layout == layout
+        and (if sensor.confirmed is some(mark) { saved is some(greatest) and mark <= greatest })
+        and (if switched_at is some(first) { has_passed(sensor, first) })
+        and every id in ids { has_passed(sensor, id) }
+    }
+
+    match event {
+      :issue(now) => if edit running is some(sensor) {
+        spec before = sensor.plain.last
+        ids.push(sensor.issue(now) catch _ { continue })
+        proof if before is some(earlier) and sensor.plain.last is some(later) {
+          layout.number_keeps_order(earlier, later)
+        }
+      }
+      :save(mark) => saved = max(mark, saved else mark)
+      :confirm(mark) => if edit running is some(sensor) and saved is some(greatest) {
+        if mark <= greatest {
+          sensor.confirm(mark) catch _ {}
+        }
+      }
+      :start(span, max_lead) => running = restart(layout, worker, saved, span, max_lead)
+    }
+  }
+
+  ids
+}
+
+fn restart(
+  layout: Layout,
+  worker: Int,
+  saved: Id<Order>?,
+  span: Duration,
+  max_lead: Lead?,
+) -> ReservingGenerator<Order>? {
+  match saved {
+    some(mark) => ReservingGenerator.resume(layout, worker, mark, span, max_lead)
+    none => ReservingGenerator<Order>.new(layout, worker, span, max_lead)
+  } catch _ {
+    return none
+  }
+}
+
+spec fn has_passed(sensor: ReservingGenerator<Order>, id: Id<Order>) -> Bool {
+  sensor.plain.last is some(last) and id.bits <= sensor.plain.layout.number(last)
+}
+
+// This holds even if any other mark is confirmed in the meantime.
+pub fn confirming_ends_a_refusal(
+  edit sensor: ReservingGenerator<Order>,
+  now: Moment,
+  other: Id<Order>,
+) -> Bool {
+  claim result
+
+  _ = sensor.issue(now) catch refusal {
+    :unreserved(mark) = refusal else return true
+    proof a_mark_covers_the_next_identifier(sensor, now)
+    sensor.confirm(other) catch _ {}
+    sensor.confirm(mark) catch _ { return false }
+    _ = sensor.issue(now) catch _ { return false }
+  }
+
+  true
+}
+
+pub proof fn a_mark_covers_the_next_identifier(sensor: ReservingGenerator<Order>, now: Moment) {
+  claim if sensor.plain.next(now) returns issued { issued.0 <= sensor.mark_to_save(now) }
+
+  layout = sensor.plain.layout
+  if sensor.plain.next(now) returns issued and layout.unpack(issued.0) is some(next) {
+    prove sensor.plain.without_limit().next(now) returns unlimited and unlimited.0 == issued.0
+    if layout.unpack(sensor.mark_to_save(now)) is some(parts) {
+      layout.number_keeps_order(parts, next)
+    }
+  }
+}
+
+// The mark to save is never below the confirmed one, or what the worker issued or resumed from.
+pub proof fn a_mark_covers_all_that_came_before(sensor: ReservingGenerator<Order>, now: Moment) {
+  claim if sensor.mark_to_save(now) returns mark {
+    (if sensor.confirmed is some(confirmed) { confirmed <= mark }) and not has_passed(sensor, mark)
+  }
+
+  layout = sensor.plain.layout
+  if sensor.mark_to_save(now) returns mark and layout.unpack(mark) is some(parts) {
+    if sensor.plain.last is some(last) {
+      prove last < parts
+      layout.number_keeps_order(last, parts)
+    }
+
+    if sensor.confirmed is some(confirmed) and layout.unpack(confirmed) is some(earlier) {
+      layout.number_keeps_order(parts, earlier)
+    }
+  }
+}
+
+// README.md's way to spot a wild clock's mark never rejects one from a clock that kept time or
+// stepped back. `after` may be the same worker after a restart.
+pub proof fn a_steady_clock_is_never_called_wild(
+  before: ReservingGenerator<Order>,
+  asked_at: Moment,
+  after: ReservingGenerator<Order>,
+  now: Moment,
+  elapsed: Duration,
+) {
+  spec layout = before.plain.layout
+
+  require after.plain.layout == layout, after.span == before.span
+  require elapsed >= 0s, now - asked_at <= elapsed
+
+  claim if before.mark_to_save(asked_at) returns saved
+      and (if after.confirmed is some(confirmed) { confirmed <= saved })
+      and (if after.plain.last is some(last) { layout.number(last) <= saved.bits })
+      and after.mark_to_save(now) returns mark
+      and layout.time_of(saved) is some(saved_time)
+      and layout.time_of(mark) is some(time) {
+    time - saved_time <= elapsed + layout.tick_length
+  }
+
+  if before.mark_to_save(asked_at) returns saved
+      and after.mark_to_save(now) returns mark
+      and layout.unpack(saved) is some(from)
+      and layout.unpack(mark) is some(to) {
+    if after.confirmed is some(confirmed) and layout.unpack(confirmed) is some(parts) {
+      layout.number_keeps_order(from, parts)
+    }
+
+    if after.plain.last is some(last) { layout.number_keeps_order(from, last) }
+    prove if (if after.confirmed is some(confirmed) { confirmed <= saved })
+        and (if after.plain.last is some(last) { layout.number(last) <= saved.bits }) {
+      to.tick <= from.tick + 1 or layout.start_micros(to.tick) <= now.micros() + after.span.micros()
+    }
+  }
+}
+
 // A module's `must not panic` lets a call demand more of its caller, by a `require` or a narrower
 // type, and the caller would then panic. So this makes each call with any arguments at all.
 pub fn no_call_panics(
   layout: Layout,
   edit generator: Generator<Order>,
+  edit sensor: ReservingGenerator<Order>,
   id: Id<Order>,
   numbers: (Int, Int, Int),
   bits: u64,
   field: Field,
   moment: Moment,
   duration: Duration,
+  span: Duration,
   text: Str,
 ) {
   (a, b, c) = numbers
@@ -184,6 +350,13 @@ pub fn no_call_panics(
   _ = Generator<Order>.resume(layout, a, id, max_lead) catch _ {}
   _ = generator.next(moment) catch _ {}
   _ = generator.issue(moment) catch _ {}
+
+  _ = ReservingGenerator<Order>.new(layout, a, span, max_lead) catch _ {}
+  _ = ReservingGenerator<Order>.resume(layout, a, id, span, max_lead) catch _ {}
+  _ = sensor.mark_to_save(moment) catch _ {}
+  _ = sensor.next(moment) catch _ {}
+  _ = sensor.issue(moment) catch _ {}
+  sensor.confirm(id) catch _ {}
 }
 
 pub proof fn text_reads_back(id: Id<Order>) {
