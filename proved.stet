@@ -257,7 +257,6 @@ pub proof fn a_mark_covers_the_next_identifier(sensor: ReservingGenerator<Order>
 
   layout = sensor.plain.layout
   if sensor.plain.next(now) returns issued and layout.unpack(issued.0) is some(next) {
-    prove sensor.plain.without_limit().next(now) returns unlimited and unlimited.0 == issued.0
     if layout.unpack(sensor.mark_to_save(now)) is some(parts) {
       layout.number_keeps_order(parts, next)
     }
@@ -272,14 +271,7 @@ pub proof fn a_mark_covers_all_that_came_before(sensor: ReservingGenerator<Order
 
   layout = sensor.plain.layout
   if sensor.mark_to_save(now) returns mark and layout.unpack(mark) is some(parts) {
-    if sensor.plain.last is some(last) {
-      prove last < parts
-      layout.number_keeps_order(last, parts)
-    }
-
-    if sensor.confirmed is some(confirmed) and layout.unpack(confirmed) is some(earlier) {
-      layout.number_keeps_order(parts, earlier)
-    }
+    if sensor.plain.last is some(last) { layout.number_keeps_order(last, parts) }
   }
 }
 
