@@ -24,11 +24,6 @@ A worker has one generator for each kind, and these hold within a kind.
 - `unpack` and `time_of` return none for an identifier that's wider than the layout. `time_of` and `start_of` return none for a time that a Moment can't hold.
 - `parse` accepts no spaces, hyphens or missing zeros, and no number above 64 bits.
 - The owner has settled that two kinds may share a number, that a forward jump of the clock is believed even where `max_lead` then stops the worker, and that a generator is a value that can be copied. README.md has to warn of each.
-
-### Reserving
-- A reserving worker starts or resumes as a plain one does, with a span too, and with nothing reserved. A negative span is refused, without a panic. If the worker number or the last identifier is wrong too, that's what is reported.
-- It issues just what a plain worker would. If that's above its confirmed mark, or it has none, it refuses and gives the mark to save. A plain worker's refusals come first.
-- The mark to save has a full counter. Its tick is the latest of the next identifier's, the confirmed mark's, and the one that holds the clock reading plus the span (or the layout's last, if that's earlier).
-- The clock reading plus the span is exact, even where it's later than any Moment.
-- Asking for the mark changes nothing and ignores `max_lead`. It's refused just when a plain worker with no `max_lead` would be.
-- Confirming takes any identifier of the worker's, even one whose counter isn't full. One that's no greater than the confirmed mark changes nothing. Another worker's, or one that's wider than the layout, is refused as `resume` refuses it, however low it is.
+- If a reserving worker's span is negative, and its number or its last identifier is wrong too, the span isn't what's reported.
+- In the mark to save, the clock reading plus the span is exact, even where it's later than any Moment.
+- A confirmed mark whose counter isn't full reserves only that far. Another worker's is refused even if it's below the confirmed mark.

@@ -36,8 +36,8 @@ demo/main.stet is a longer program, which prints what each of its keys holds.
 
 ## What you have to do
 - **Give each worker its own number,** and use one layout for as long as its identifiers are kept.
-- **Keep one generator for each worker and kind.** It's a plain value, so a copy, or an old one that you use again, repeats identifiers. A getter that returns a `Generator` makes a copy, so `shop.orders().issue(now)` compiles and repeats them too. Give tasks their own worker numbers, or keep their generator in a shared type.
-- **Save each identifier before anyone else sees it, and resume from the greatest that the worker has saved.** Embedded times can run ahead of the clock, so `Generator.new` isn't safe after a restart, even with a good clock. Nor is a table's newest row, since saves can finish out of order. If you resume from a row's key, don't delete that row.
+- **Keep one generator for each worker and kind.** Whether or not it reserves, it's a plain value, so a copy, or an old one that you use again, repeats identifiers. A getter that returns a `Generator` makes a copy, so `shop.orders().issue(now)` compiles and repeats them too. Give tasks their own worker numbers, or keep their generator in a shared type.
+- **Save each identifier before anyone else sees it, and resume from the greatest that the worker has saved.** Embedded times can run ahead of the clock, so `Generator.new` isn't safe after a restart, even with a good clock. Nor is a table's newest row, since saves can finish out of order. If you resume from a row's key, don't delete that row. If that's too many saves, see "Reserving ahead".
 - **Store each kind apart.** Identifiers are unique and increasing only within a kind. An order and a customer can have the same number and text, so add a prefix if they share a table or a cache.
 - **Don't use an identifier as a secret.** It's easy to guess, and shows its time and its worker.
 
@@ -68,8 +68,81 @@ Identifiers work with `==` and `<`, and as keys of a Map or a Set. They sort by 
 | `:out_of_time` | The clock's tick, or the one to borrow, is too wide for the time field. |
 | `:too_far_ahead(retry_at)` | Borrowing would exceed `max_lead`. Try again at `retry_at`. |
 
+## Reserving ahead
+A `ReservingGenerator` issues the same identifiers as a `Generator`, and you save just one value now and then. That's a *mark*: the greatest identifier that the worker may issue. This sensor reserves an hour at a time, so a reading every second costs it 24 saves a day, and not 86,400.
+
+```stet
+import io
+import local/tickid { Id, Layout, ReservingGenerator }
+
+type Reading {}
+data DamagedMark { text: Text }
+
+const epoch = Moment.from_seconds(1_798_761_600)
+const layout = Layout.new(epoch, time_bits: 41, worker_bits: 10, counter_bits: 12)
+
+// Only a missing file means that there's no mark. To start afresh would repeat identifiers.
+fn saved_mark() -> Id<Reading>? {
+  text = io.read_text("mark") catch io.Error { reason: :missing, .. } { return none }
+  Id<Reading>.parse(text) else fail DamagedMark { text }
+}
+
+// io.save is atomic and durable. If saves can overlap, they have to take turns here.
+fn save(mark: Id<Reading>) {
+  greatest = max(mark, saved_mark() else mark)
+  io.save("mark", greatest.text())
+}
+
+fn start(worker: Int) -> ReservingGenerator<Reading> {
+  match saved_mark() {
+    some(mark) => ReservingGenerator.resume(layout, worker, mark, span: 1h)
+    none => ReservingGenerator.new(layout, worker, span: 1h)
+  }
+}
+
+fn label(edit sensor: ReservingGenerator<Reading>, now: Moment) -> Id<Reading> {
+  sensor.issue(now) catch :unreserved(mark) {
+    save(mark)
+    sensor.confirm(mark)  // This has to come after the save has succeeded.
+    sensor.issue(now)
+  }
+}
+
+fn main() {
+  var sensor = start(worker: 7)
+  first = label(edit sensor, Clock.now())        // This saves a mark.
+  second = label(edit sensor, Clock.now() + 1s)  // This needn't.
+
+  sensor = start(worker: 7)  // The sensor crashes, and resumes from its mark.
+  third = label(edit sensor, Clock.now() + 2s)
+  Console.print("{first} < {second} < {third}")
+}
+```
+
+| Call | What it does |
+|-|-|
+| `ReservingGenerator<Kind>.new(layout, worker, span, max_lead = none)` | Starts a worker for the first time, with nothing reserved. A negative span fails with `NegativeSpan`. |
+| `ReservingGenerator<Kind>.resume(layout, worker, last, span, max_lead = none)` | Starts it again from its greatest saved mark, also with nothing reserved. A plain worker switches by resuming from its last identifier, which counts as its saved mark until it saves another. |
+| `sensor.next(now)`, `sensor.issue(now)` | Issue as a `Generator` does, and its three refusals come first. If the identifier is above the confirmed mark, or there's none, they fail with `:unreserved(mark)`, which gives the mark to save. All four are cases of `ReservingRefusal<Kind>`. |
+| `sensor.mark_to_save(now)` | Returns that mark early, so that you can save it in the background. It changes nothing and ignores `max_lead`, so it fails only with `:before_epoch` or `:out_of_time`. |
+| `sensor.confirm(mark)` | Says that a mark is saved. It takes any of the worker's identifiers, and one that's no greater than the confirmed mark changes nothing. It refuses what `resume` would. |
+| `sensor.confirmed` | Is the confirmed mark, or none. |
+
+**The mark to save** has a full counter. Its tick is the latest of the next identifier's, the confirmed mark's, and the one that holds `now` plus the span (or the layout's last, if that's earlier).
+
+**What you have to do**
+- **Confirm a mark only once it's safely saved,** and resume from the greatest saved mark.
+- **Never replace a saved mark with a lower one.** Saves can finish out of order, so keep the greater of the two.
+- **If tasks share a worker, retry in a loop,** since another task may use up a mark before you try again.
+- **Look at a mark before you save it, if your clock can be wild.** A reading that's refused leaves no trace if you ignore its mark, but once that's saved, the worker resumes from it however far ahead it is. Don't compare it with the clock, which agrees with it. Compare `layout.time_of(mark)` with the time of your greatest saved mark. With the same span, a good mark is later by at most one tick plus the time since you got that one. Measure that time by `Clock.monotonic()`, or after a restart, allow the longest that the device can have been off. If the mark is later than that, or has no time, read the clock again or check it against another source. It may only have been set right. A first mark, or the first after switching or changing the span, can only be checked against another source.
+
+**What it costs**
+- **After a crash, embedded times can be a span ahead,** plus a tick, until the clock catches up. The worker can't tell how much of its reservation it used, so it skips all of it. Further crashes don't add another span, though each can add a tick.
+- **A `max_lead` that's shorter than the span means a wait after a crash,** of up to the difference plus a tick. Until then the worker is refused with `:too_far_ahead`.
+- **While the clock is over a span behind the worker, a mark covers only one tick,** so there's a save each time that the counter fills.
+
 ## What's proved
-These hold for every layout and every clock reading. The rules that compare several calls are in proved.stet.
+These hold for every layout and every clock reading. The rules that compare several calls are in proved.stet. "Issuing" and "Refusals" are about a `Generator`.
 
 **Issuing**
 - Under one layout, workers with different numbers never issue the same identifier.
@@ -83,6 +156,15 @@ These hold for every layout and every clock reading. The rules that compare seve
 - Without a `max_lead`, no burst and no step back stops a running worker before the layout's last tick.
 - A layout, a worker number or a part is refused exactly when it's out of range, and `resume` refuses exactly the identifiers that are too wide or another worker's. Each failure names something that really is wrong, with the right numbers.
 
+**Reserving**
+- A reserving worker issues exactly when a plain one would and that identifier is no greater than its confirmed mark, and it issues that identifier. Otherwise it gives the plain worker's refusal, or if there's none, the mark to save.
+- Through any run of clock readings, saves and crashes, its identifiers strictly increase, and follow any that it switched from. That supposes that you confirm nothing above the greatest saved mark, and resume from that.
+- Once the mark that a refusal gave is confirmed, issuing at the same clock reading succeeds, if nothing was issued in between.
+- A refusal leaves it as it was. No method that updates it in place lowers its confirmed mark, or takes it past that mark.
+- The mark to save is the one that's described above. It's above all that the worker has issued or resumed from, and no lower than the confirmed mark. Asking is refused exactly as a plain worker with no `max_lead` would be.
+- `new` and `resume` refuse what a plain worker's do, and otherwise just a negative span. `confirm` refuses what `resume` does, and otherwise keeps the greater mark and changes nothing else.
+- The comparison for spotting a wild mark passes any mark from a clock that has kept time or stepped back, if both marks have a time. That it catches a wild one is only tested.
+
 **Parts and times**
 - Unpacking undoes packing, packing undoes unpacking, and identifiers sort as their parts do.
 - `tick_at`, `start_of` and `time_of` are exact, and a greater identifier never has an earlier time.
@@ -93,15 +175,16 @@ These hold for every layout and every clock reading. The rules that compare seve
 - An identifier's text is its number in 13 upper-case digits of Crockford's base 32. It reads back as that identifier, and texts sort byte by byte as their identifiers do.
 - `parse` reads every spelling that's given above as the right identifier, and refuses any other text. The function that JSON reads an identifier with gives the same answers.
 
-**Panics.** The package's code doesn't panic, and no call in the table panics for any arguments. But a negative `max_lead` is the caller's mistake, and is stopped by its type, at run time if need be.
+**Panics.** The package's code doesn't panic, and no call in the tables panics for any arguments. But a negative `max_lead` is the caller's mistake, and is stopped by its type, at run time if need be.
 
 ### Where the proofs stop
-- They can't see whether you keep to "What you have to do". Two workers with one number, a copied generator, or a restart from an older identifier can all repeat identifiers.
+- They can't see whether you keep to "What you have to do". Two workers with one number, a copied generator, a mark that's confirmed but not saved, or a restart from an older identifier can all repeat identifiers.
 - They're made for sample marker types, which the code never looks at, and they assume the claims of Stet's standard library.
 
 ## What's only tested
-- **That mixing kinds doesn't compile.** test/misuse.sh adds the package to an empty project, and tries passing, storing, comparing, resuming and issuing with the wrong kind. It also tries to change each field of an identifier, a generator and a layout. You can still change a kind on purpose, by way of `from_bits`, `parse` or `pack`.
-- **The example above,** which test/readme.sh takes from this file and runs with a fake clock.
+- **That mixing kinds doesn't compile.** test/misuse.sh adds the package to an empty project, and tries passing, storing, comparing, resuming, confirming and issuing with the wrong kind. It also tries to change each field of an identifier, a generator and a layout, and to reach the plain generator inside a reserving one. You can still change a kind on purpose, by way of `from_bits`, `parse` or `pack`.
+- **The two examples above,** which test/readme.sh takes from this file and runs with a fake clock. The sensor's is also run through crashes and disk failures.
+- **What reserving costs,** and how many saves it makes.
 - The JSON or bytes around an identifier's text, the defaults of `tick_length` and `max_lead`, and the wording of failures.
 
-A fleet with unsteady clocks and restarts is also compared with a plain model, tasks share a generator through slow saves and restarts, and the layout above is run through a burst of a million identifiers. `stet prove --thorough` and `stet test --thorough --scripts` check all of this.
+A fleet with unsteady clocks and restarts is also compared with a plain model, and so is a reserving worker. Tasks share each sort of generator through slow saves and restarts, and the layout above is run through a burst of a million identifiers. `stet prove --thorough` and `stet test --thorough --scripts` check all of this.

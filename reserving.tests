@@ -207,3 +207,32 @@ test "a refusal says what's wrong" {
   refusal = each(Refusal.before_epoch, Refusal.out_of_time, Refusal.too_far_ahead(epoch))
   expect "{same_refusal<Reading>(refusal)}" == "{refusal}"
 }
+
+test "README.md's comparison tells a wild clock's mark from a good one" {
+  sensor = running_sensor()
+  saved_time = small.time_of(own(15, 3)) else panic("it's the layout's")
+
+  // The saved mark was asked for at 5s, and 11s have passed.
+  for (reading, is_wild) in [(16s, false), (0s, false), (18s, true), (200s, true)] {
+    time = small.time_of(sensor.mark_to_save(epoch + reading)) else panic("it's the layout's")
+    expect (time - saved_time > 11s + small.tick_length) == is_wild
+  }
+}
+
+test "a crash at once costs a span and a tick, as a lead or else as a wait" {
+  mark = new_sensor().mark_to_save(epoch + 5s)
+  var sensor = resumed(mark)
+  sensor.confirm(refusal_at(edit sensor, 5s))
+  expect small.time_of(sensor.issue(epoch + 5s)) == epoch + 5s + 11s
+  expect resumed(mark, max_lead: 2s).next(epoch + 5s) fails :too_far_ahead(retry_at)
+    and retry_at == epoch + 5s + 9s
+}
+
+test "while the clock is over a span behind, each mark covers one tick" {
+  var sensor = resumed(own(50, 3))
+  for tick in 51..54 {
+    expect refusal_at(edit sensor, 5s) == own(tick, 3)
+    sensor.confirm(own(tick, 3))
+    for counter in 0..4 { expect sensor.issue(epoch + 5s) == own(tick, counter) }
+  }
+}

@@ -1,9 +1,15 @@
 #!/bin/sh
-# Runs README.md's example as it's printed, in a project that has added the package.
+# Runs README.md's examples as they're printed, in a project that has added the package.
 set -eu
 . test/support/user_project.sh
 
-awk '/^```/ { inside = ($0 == "```stet"); next } inside' "$package/README.md" > src/main.stet
+# Prints the example with this number, counting from 1.
+example() {
+  awk -v wanted="$1" '/^```/ { inside = ($0 == "```stet" && ++seen == wanted); next } inside' \
+    "$package/README.md"
+}
+
+example 1 > src/main.stet
 
 # The clock is a fake, so the output is exact, and doesn't depend on this machine's date.
 cat > src/main.tests <<'END'
@@ -18,6 +24,61 @@ test "README.md's example counts on through a clock step and a restart" {
 
   // These are tick 5,130,000,000 and worker 7, with the counters 0, 1 and 2.
   expect stdout.out.utf8_lossy() == "00K3HCPG00W00 < 00K3HCPG00W01 < 00K3HCPG00W02\n"
+}
+END
+
+stet test
+
+example 2 > src/main.stet
+
+cat > src/main.tests <<'END'
+import clock { FakeClock }
+import sim
+import system { FakeDisk, FakeLog, FakeStdout }
+
+with Fs, Disk, FileInfo, FileControl = FakeDisk.new()
+
+test "README.md's sensor resumes above its mark" {
+  var stdout = FakeStdout.new()
+  var clock = FakeClock { ms: 1_803_891_600_000, frozen: true }  // 2027-03-01 09:00
+  code = with Clock = edit clock, Console = edit stdout, Log = FakeLog.new() { main() }
+  expect code == 0
+
+  // These are dated 09:00:00, 09:00:01 and 10:00:00.001, and the mark 10:00:02.
+  expect stdout.out.utf8_lossy() == "00K3HCPG00W00 < 00K3HCTD00W00 < 00K3Z45040W00\n"
+  expect io.read_text("mark") == "00K3Z4CT00ZZZ"
+}
+
+test "it doesn't start afresh from a damaged mark, or save a lower one" {
+  save(Id.from_bits(99))
+  save(Id.from_bits(98))
+  expect saved_mark() == Id<Reading>.from_bits(99)
+  io.save("mark", "")
+  expect start(7) fails DamagedMark { .. }
+}
+
+// The labels that others have seen, which outlast a crash.
+shared port Sent = Labels { add, all }
+type Labels { ids: List<Id<Reading>> = [] }
+fn Labels.add(edit self, id: Id<Reading>) { @ids.push(id) }
+fn Labels.all(self) -> List<Id<Reading>> { @ids }
+
+test "it never goes back, through crashes, disk failures and power cuts" with Sent = Labels {} {
+  for hours in [[5, 5, 7], [6, 1, 9]] {
+    simulate(() => sim.with_crashes(() => {
+      {
+        var sensor = start(7)
+        for hour in hours { Sent.add(label(edit sensor, epoch + hour * 1h)) }
+      } catch _ {}
+    }))
+
+    Disk.restart(Sim.below(9))
+  }
+
+  var sensor = start(7)
+  Sent.add(label(edit sensor, epoch))
+  labels = Sent.all()
+  for at in 1..labels.size { expect labels[at - 1] < labels[at] }
 }
 END
 
