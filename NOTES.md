@@ -1,21 +1,23 @@
 # Notes
 
 ## Open questions
-None.
+- **May a worker issue again after it's told of a shutdown?** The ticket doesn't say. Here it never does, whatever is confirmed afterward, and to carry on you resume from its closing mark. That mark replaces the saved one, so anything issued after it would be repeated on resuming, against rule 8. So rule 9 ends when a worker is closed, even for a mark that it asked for before.
+- **Should a closed worker have a refusal of its own?** It's refused with `:out_of_time`, whose text blames the layout's time field, and `is_closed` tells the two apart. A `:closed` case would be clearer, but programs that handle each refusal by name would stop compiling, even those that never close a worker.
 
 ## Rules that must always hold
 A worker has one generator for each kind, and these hold within a kind.
 
 1. Under one layout, two workers with different numbers never issue the same identifier.
 2. Each of a worker's identifiers is greater than the one before, whatever its clock does and however many it issues in a tick.
-3. A worker that resumes from its last identifier carries on as if it had never stopped, except that a reserving one has to reserve again.
+3. A worker that resumes from its last identifier carries on as if it had never stopped, except that a reserving one has to reserve again. So after a planned restart, one whose marks are confirmed as it asks issues just what it would have if it had kept running.
 4. Unpacking an identifier gives back the time, worker and counter that were packed.
 5. A value that's too wide for its field is refused, and a refusal changes nothing.
 6. An identifier's text reads back as that identifier, and texts sort as their identifiers do.
 7. An order's identifier can't be passed as a customer's.
-8. A reserving worker never issues above its confirmed mark. So wherever it crashes, and whatever its clock does, resuming from its greatest saved mark never repeats an identifier or goes back.
-9. Once the mark that a refusal gave is confirmed, issuing at the same clock reading succeeds.
+8. A reserving worker never issues above its confirmed mark. So wherever it crashes, and whatever its clock does, resuming from its greatest saved mark never repeats an identifier or goes back. That includes a closing mark that has replaced the saved ones.
+9. Once the mark that a refusal gave is confirmed, issuing at the same clock reading succeeds, unless the worker has been closed since.
 10. A reserving worker's refusals change nothing, and its confirmed mark never falls.
+11. Closing a reserving worker is never refused. Its closing mark is the last identifier that it issued, or else the one that it resumed from, or else none. It issues nothing afterward.
 
 ## Other rules
 - Ticks are counted from the layout's epoch, and not from 1970, so an epoch needn't be a whole number of ticks.
@@ -27,3 +29,4 @@ A worker has one generator for each kind, and these hold within a kind.
 - If a reserving worker's span is negative, and its number or its last identifier is wrong too, the span isn't what's reported.
 - In the mark to save, the clock reading plus the span is exact, even where it's later than any Moment.
 - A confirmed mark whose counter isn't full reserves only that far. Another worker's is refused even if it's below the confirmed mark.
+- Closing a worker again gives the same closing mark. A closed worker keeps its confirmed mark, and answers `confirm` and `mark_to_save` as an open one would.
