@@ -13,6 +13,7 @@ pub type ReservingGenerator<Kind> {
   internal readonly plain: Generator<Kind>,
   pub readonly span: Duration,
   pub readonly confirmed: Id<Kind>?,
+  pub readonly is_closed: Bool,
 }
   claim @span >= 0s
   claim if @confirmed is some(mark) {
@@ -47,7 +48,8 @@ NegativeSpan is Shown {
 }
 
 // Why a reserving worker couldn't issue an identifier. The first three are Refusal's cases, and
-// adding the last one there would break the programs that match each of those.
+// adding the last one there would break the programs that match each of those. For the same
+// reason, a closed worker has no case of its own here, and is refused as out of time.
 pub type ReservingRefusal<Kind> =
   | before_epoch
   | out_of_time
@@ -125,21 +127,27 @@ pub fn ReservingGenerator.resume(
 fn start<Kind>(plain: Generator<Kind>, span: Duration) -> ReservingGenerator<Kind>
     fails NegativeSpan {
   if span < 0s { fail NegativeSpan { span } }
-  ReservingGenerator { plain, span, confirmed: none }
+  ReservingGenerator { plain, span, confirmed: none, is_closed: false }
 }
 
 // Returns the identifier that a Generator would, if it's reserved, and the generator to use next.
 pub fn ReservingGenerator.next(self, now: Moment) -> (Id<Kind>, ReservingGenerator<Kind>)
     fails ReservingRefusal<Kind> {
   claim succeeds
-    == (@plain.next(now) returns issued and @confirmed is some(mark) and issued.0 <= mark)
+    == (not @is_closed
+      and @plain.next(now) returns issued
+      and @confirmed is some(mark)
+      and issued.0 <= mark)
   claim if succeeds {
     @plain.next(now) == (result.0, result.1.plain)
       and result.1.span == @span
       and result.1.confirmed == @confirmed
+      and not result.1.is_closed
   }
 
-  claim if fails refusal {
+  claim if @is_closed {
+    fails :out_of_time
+  } else if fails refusal {
     match refusal {
       :before_epoch => @plain.next(now) fails :before_epoch
       :out_of_time => @plain.next(now) fails :out_of_time
@@ -148,6 +156,7 @@ pub fn ReservingGenerator.next(self, now: Moment) -> (Id<Kind>, ReservingGenerat
     }
   }
 
+  if @is_closed { fail :out_of_time }
   (id, plain) = @plain.next(now) catch refusal { fail same_refusal<Kind>(refusal) }
   if not @has_reserved(id) {
     mark = @mark_to_save(now) catch refusal { fail same_refusal<Kind>(refusal) }
@@ -210,6 +219,14 @@ pub fn ReservingGenerator.confirm(edit self, mark: Id<Kind>) fails BadResume {
   // A mark is only any use if the worker could resume from it.
   _ = Generator.resume(@plain.layout, @plain.worker, mark)
   if not @has_reserved(mark) { @confirmed = mark }
+}
+
+// Tells the worker that it's about to be shut down, and returns its closing mark: the last
+// identifier that it issued or resumed from. Save that in place of the saved mark, or if it's none,
+// remove the saved mark. The worker never issues again, since resuming would repeat what it issued.
+pub fn ReservingGenerator.close(edit self) -> Id<Kind>? {
+  @is_closed = true
+  @plain.layout.pack<Kind>(try @plain.last) catch _ { panic("a generator's last parts fit") }
 }
 
 fn ReservingGenerator.has_reserved(self, id: Id<Kind>) -> Bool {

@@ -236,3 +236,76 @@ test "while the clock is over a span behind, each mark covers one tick" {
     for counter in 0..4 { expect sensor.issue(epoch + 5s) == own(tick, counter) }
   }
 }
+
+fn planned_restart(edit sensor: ReservingGenerator<Reading>, closing_mark: Id<Reading>) {
+  expect sensor.close() == closing_mark
+  sensor = resumed(closing_mark, sensor.plain.max_lead)
+}
+
+// Issues an identifier, once the worker has been refused with this mark and has confirmed it.
+fn issue_under(
+  edit sensor: ReservingGenerator<Reading>,
+  mark: Id<Reading>,
+  elapsed: Duration,
+) -> Id<Reading> {
+  expect refusal_at(edit sensor, elapsed) == mark
+  sensor.confirm(mark)
+  sensor.issue(epoch + elapsed)
+}
+
+test "a planned restart skips nothing, unless the power goes before its mark is saved" {
+  var sensor = running_sensor()
+  expect sensor.issue(epoch + 5s) == own(5, 1) and own(5, 1).bits == 85
+  planned_restart(edit sensor, closing_mark: own(5, 1))
+  expect issue_under(edit sensor, own(17, 3), 7s) == own(7, 0)
+
+  var crashed = resumed(own(15, 3))
+  expect issue_under(edit crashed, own(17, 3), 7s) == own(16, 0)
+}
+
+test "a planned restart carries on from a borrowed tick, though the clock steps back" {
+  var sensor = running_sensor()
+  for _ in 1..6 { _ = sensor.issue(epoch + 5s) }
+  planned_restart(edit sensor, closing_mark: own(6, 1))
+  expect issue_under(edit sensor, own(12, 3), 2s) == own(6, 2)
+}
+
+test "a worker that has issued nothing closes with what it resumed from, or with none" {
+  var sensor = resumed(own(15, 3)), unused = new_sensor()
+  sensor.confirm(own(16, 3))
+  expect sensor.close() == own(15, 3)
+
+  if each(false, true) { unused.confirm(own(15, 3)) }
+  expect unused.close() is none
+  expect unused.issue(epoch + 5s) fails :out_of_time
+}
+
+test "the limit on borrowing means no wait after a planned restart" {
+  var sensor = ReservingGenerator<Reading>.new(small, 1, 10s, max_lead: 2s)
+  expect issue_under(edit sensor, own(15, 3), 5s) == own(5, 0)
+  planned_restart(edit sensor, closing_mark: own(5, 0))
+  expect issue_under(edit sensor, own(16, 3), 6s) == own(6, 0)
+}
+
+test "a planned restart drops a wild mark that was never used" {
+  var sensor = running_sensor()
+  expect sensor.mark_to_save(epoch + 200s) == own(210, 3)
+  sensor.confirm(own(210, 3))
+  planned_restart(edit sensor, closing_mark: own(5, 0))
+  expect issue_under(edit sensor, own(16, 3), 6s) == own(6, 0)
+}
+
+test "a closed worker issues nothing, even once a save that was under way is confirmed" {
+  var sensor = running_sensor()
+  saving = sensor.mark_to_save(epoch + 12s)
+  expect sensor.close() == own(5, 0)
+  expect sensor.confirmed == own(15, 3) and sensor.mark_to_save(epoch + 12s) == saving
+  if each(false, true) { sensor.confirm(saving) }
+
+  before = sensor
+  now = epoch + each(-1s, 5s, 20s, 200s)
+  expect sensor.next(now) fails :out_of_time
+  expect sensor.issue(now) fails :out_of_time
+  expect sensor.close() == own(5, 0)
+  expect sensor == before
+}

@@ -76,6 +76,7 @@ only_orders type-mismatch \
   'pub fn f(l: Layout, id: Id<KIND>) -> Reserving<Order> { Reserving.resume(l, 0, id, 1s) }'
 only_orders type-mismatch 'pub fn f(g: Reserving<KIND>, at: Moment) { cancel(g.mark_to_save(at)) }'
 only_orders type-mismatch 'pub fn f(edit g: Reserving<KIND>, now: Moment) { cancel(g.issue(now)) }'
+only_orders type-mismatch 'pub fn f(edit g: Reserving<KIND>) -> Id<Order>? { g.close() }'
 
 # The plain generator inside it would issue with nothing reserved.
 refused private-field 'pub fn f(g: Reserving<Order>, now: Moment) { cancel(g.plain.next(now).0) }'
@@ -86,7 +87,7 @@ refused type-mismatch 'pub fn f(id: Id<Customer>) { cancel(id.bits) }'
 refused type-mismatch 'pub fn f(id: Id<Customer>) { cancel(id.text()) }'
 refused private-field 'pub fn f(id: Id<Customer>) { cancel(Id { ..id }) }'
 
-# The proofs of rules 1 to 3 and 8 to 10 suppose that only the package's calls change these fields.
+# The proofs of rules 1 to 3 and 8 to 11 suppose that only the package's calls change these fields.
 read_only() {
   type=$1
   shift
@@ -98,7 +99,7 @@ read_only() {
 
 read_only 'Id<Order>' bits
 read_only 'Generator<Order>' layout worker max_lead last
-read_only 'Reserving<Order>' span confirmed
+read_only 'Reserving<Order>' span confirmed is_closed
 read_only Layout epoch tick_length time_bits worker_bits counter_bits
 
 [ "$failures" -eq 0 ]
