@@ -13,7 +13,17 @@ const span = 3ms
 // What the clock says when a task starts, and how long its saves take. That's none if they're lost.
 data Task { clock_ms: u8, save_ms: u8?, asks_early: Bool = false }
 
-shared port Sensor = Device { issue, mark_to_save, save, confirm, restart, issued }
+shared port Sensor = Device {
+  issue,
+  mark_to_save,
+  save,
+  confirm,
+  close,
+  is_closed,
+  replace_mark,
+  restart,
+  issued,
+}
 
 type Device {
   generator: ReservingGenerator<Reading>,
@@ -29,15 +39,23 @@ fn Device.mark_to_save(self, now: Moment) -> Id<Reading> fails Refusal {
   @generator.mark_to_save(now)
 }
 
-// A saved mark is never replaced with a lower one.
+// Only a closing mark may replace a greater one.
 fn Device.save(edit self, mark: Id<Reading>) { @flash = max(mark, @flash else mark) }
 
 fn Device.confirm(edit self, mark: Id<Reading>) fails BadResume { @generator.confirm(mark) }
 
+fn Device.close(edit self) -> Id<Reading>? { @generator.close() }
+
+fn Device.is_closed(self) -> Bool { @generator.is_closed }
+
+fn Device.replace_mark(edit self, closing_mark: Id<Reading>?) { @flash = closing_mark }
+
 fn Device.restart(edit self) {
-  mark = @flash else return
-  @generator = ReservingGenerator.resume(layout, worker, mark, span) catch _ {
-    panic("the mark is its own")
+  @generator = match @flash {
+    some(mark) => ReservingGenerator.resume(layout, worker, mark, span)
+    none => ReservingGenerator<Reading>.new(layout, worker, span)
+  } catch _ {
+    panic("its number and span are good, and the mark is its own")
   }
 }
 
@@ -51,25 +69,23 @@ fn save_and_confirm(mark: Id<Reading>, save_ms: u8) {
   Sensor.confirm(mark)
 }
 
-// Runs the tasks at the same time. Another task can use up a mark first, so each one tries until it
-// gets an identifier or loses a save.
-fn run(all: [Task]) {
-  tasks.map(all, task => {
-    now = epoch + Duration.from_ms(task.clock_ms)
-    if task.asks_early and task.save_ms is some(ms) {
-      save_and_confirm(Sensor.mark_to_save(now), ms)
+// Another task can use up a mark first, so this tries until it gets an identifier or loses a save.
+fn label(task: Task) {
+  now = epoch + Duration.from_ms(task.clock_ms)
+  if task.asks_early and task.save_ms is some(ms) { save_and_confirm(Sensor.mark_to_save(now), ms) }
+
+  loop {
+    Sensor.issue(now) catch :unreserved(mark) {
+      save_and_confirm(mark, task.save_ms else return)
+      continue
     }
 
-    loop {
-      Sensor.issue(now) catch :unreserved(mark) {
-        save_and_confirm(mark, task.save_ms else return)
-        continue
-      }
-
-      return
-    }
-  })
+    return
+  }
 }
+
+// Runs the tasks at the same time.
+fn run(all: [Task]) { tasks.map(all, task => label(task)) }
 
 test "a restart doesn't go back when the lower mark's save was the slowest" {
   run([Task { clock_ms: 0, save_ms: 50 }, Task { clock_ms: 100, save_ms: 5 }])
@@ -88,6 +104,48 @@ test "identifiers increase through clock steps, slow or lost saves, and restarts
     Sensor.restart()
   }
 
+  issued = Sensor.issued()
+  for at in 1..issued.size { expect issued[at - 1] < issued[at] }
+}
+
+// When the worker is closed, and how long its closing mark then takes to save.
+data Shutdown { after_ms: u8, save_ms: u8 }
+
+fn shut_down(shutdown: Shutdown) {
+  _ = tasks.sleep(Duration.from_ms(shutdown.after_ms))
+  closing_mark = Sensor.close()
+  _ = tasks.sleep(Duration.from_ms(shutdown.save_ms))
+  Sensor.replace_mark(closing_mark)
+}
+
+// Nobody tells the tasks of the shutdown, so they go on saving, confirming and trying to issue.
+fn restart_during(busy: [Task], shutdown: Shutdown) {
+  _ = tasks.all(
+    () => tasks.map(busy, task => label(task) catch _ { expect Sensor.is_closed() }),
+    () => shut_down(shutdown),
+  )
+
+  Sensor.restart()
+}
+
+test "a task whose mark is confirmed while the closing mark is being saved gets no identifier" {
+  busy = [Task { clock_ms: 0, save_ms: 5 }, Task { clock_ms: 100, save_ms: 20 }]
+  restart_during(busy, Shutdown { after_ms: 10, save_ms: 50 })
+  run([Task { clock_ms: 1, save_ms: 5 }])
+  expect Sensor.issued().map(id => layout.unpack(id)?.tick) == [0, 1]
+}
+
+test "a save that outlasts the closing mark's costs only what a crash would" {
+  busy = [Task { clock_ms: 0, save_ms: 5 }, Task { clock_ms: 100, save_ms: 90 }]
+  restart_during(busy, Shutdown { after_ms: 10, save_ms: 50 })
+  run([Task { clock_ms: 1, save_ms: 5 }])
+  expect Sensor.issued().map(id => layout.unpack(id)?.tick) == [0, 104]
+}
+
+test "identifiers increase through planned restarts that come while tasks are busy" (
+  runs: List<(List<Task>, Shutdown)>,
+) {
+  for (busy, shutdown) in runs { restart_during(busy, shutdown) }
   issued = Sensor.issued()
   for at in 1..issued.size { expect issued[at - 1] < issued[at] }
 }

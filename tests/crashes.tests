@@ -1,5 +1,5 @@
-// Runs a reserving worker through clock steps, slow or lost saves and crashes, beside a model
-// that's made of a plain worker and the rules for marks.
+// Runs a reserving worker through clock steps, slow or lost saves, crashes and planned restarts,
+// beside a model that's made of a plain worker and the rules for marks.
 import tickid { Generator, Id, Layout, Lead, Refusal, ReservingGenerator }
 
 type Reading {}
@@ -12,7 +12,14 @@ type Ms = Int where 0 <= it <= 45
 type Count = Int where 1 <= it <= 12
 
 // A save's number picks one of those that are under way. It may finish with nobody confirming it.
-type Step = burst(Count) | move_clock(Shift) | ask | finish_save(u8, is_confirmed: Bool) | crash
+type Step =
+  | burst(Count)
+  | move_clock(Shift)
+  | ask
+  | finish_save(u8, is_confirmed: Bool)
+  | crash
+  | close
+  | planned_restart
 
 type Outcome = issued(Id<Reading>) | unreserved(Id<Reading>) | refused(Refusal)
 
@@ -20,7 +27,12 @@ const epoch_ms = 5000
 const tick_ms = 10
 const worker = 1
 
-data Model { plain: Generator<Reading>, span_ms: Int, confirmed: Id<Reading>? = none }
+data Model {
+  plain: Generator<Reading>,
+  span_ms: Int,
+  confirmed: Id<Reading>? = none,
+  is_closed: Bool = false,
+}
 
 // Takes the first mark that covers the next identifier, the span and the confirmed mark.
 fn Model.mark(self, unlimited: Generator<Reading>, clock_ms: Int) -> Id<Reading> {
@@ -59,6 +71,7 @@ fn Sensor.expected_mark(self) -> Id<Reading> fails Refusal {
 }
 
 fn Sensor.expected_outcome(edit self) -> Outcome {
+  if @model.is_closed { return :refused(:out_of_time) }
   (id, plain) = @model.plain.next(@now()) catch refusal { return :refused(refusal) }
   if @model.confirmed is some(mark) and id <= mark {
     @model.plain = plain
@@ -113,11 +126,25 @@ fn Sensor.finish_save(edit self, which: u8, is_confirmed: Bool) {
   @model.confirmed = max(mark, @model.confirmed else mark)
 }
 
+fn Sensor.close(edit self) -> Id<Reading>? {
+  closing_mark = @generator.close()
+  expect closing_mark == @resume_point
+  @model.is_closed = true
+  closing_mark
+}
+
+fn Sensor.planned_restart(edit self) {
+  @saved.clear()
+  if @close() is some(mark) { @saved.push(mark) }
+  @restart()
+}
+
 // Saves that were under way may still finish afterward, as a database's can.
-fn Sensor.crash(edit self) {
+fn Sensor.restart(edit self) {
   plain = @model.plain
   span = @model.span_ms * 1ms
   @model.confirmed = none
+  @model.is_closed = false
   @resume_point = @saved.max()
   if @resume_point is some(mark) {
     @generator = ReservingGenerator.resume(plain.layout, worker, mark, span, plain.max_lead)
@@ -148,9 +175,12 @@ test "a reserving worker follows the model, and never goes back after a crash" (
       :move_clock(shift) => sensor.clock_ms += shift
       :ask => sensor.ask()
       :finish_save(which, is_confirmed) => sensor.finish_save(which, is_confirmed)
-      :crash => sensor.crash()
+      :crash => sensor.restart()
+      :close => _ = sensor.close()
+      :planned_restart => sensor.planned_restart()
     }
 
     expect sensor.generator.confirmed == sensor.model.confirmed
+    expect sensor.generator.is_closed == sensor.model.is_closed
   }
 }

@@ -71,3 +71,27 @@ test "a sensor that crashes every second doesn't build up a lead" {
 
   expect saved.size == 1000
 }
+
+// Labels a reading at each second of a day with three restarts, and returns how late each is dated.
+fn leads_through_restarts(are_planned: Bool) -> List<Duration> {
+  var sensor = ReservingGenerator<Order>.new(layout, worker: 7, span: 1h)
+  var saved = List<Id<Order>>(), leads = List<Duration>()
+  for second in 0..86_400 {
+    if second is 21_610 | 43_215 | 64_830 {
+      if are_planned { saved = [sensor.close() else panic("it has issued")] }
+      last = saved.max() else panic("it has saved a mark")
+      sensor = ReservingGenerator.resume(layout, worker: 7, last: last, span: 1h)
+    }
+
+    now = epoch + second * 1s
+    id = issue_saving(edit sensor, edit saved, now)
+    leads.push((layout.time_of(id) else panic("it's the layout's")) - now)
+  }
+
+  leads
+}
+
+test "a sensor dates each reading of a day exactly, if its restarts are planned" {
+  expect leads_through_restarts(are_planned: true).count(lead => lead == 0s) == 86_400
+  expect leads_through_restarts(are_planned: false).count(lead => lead > 1s) == 7187
+}
