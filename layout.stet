@@ -118,9 +118,16 @@ pub fn Layout.pack<Kind>(self, parts: Parts) -> Id<Kind> fails OutOfRange {
   @check(:time, parts.tick)
   @check(:worker, parts.worker)
   @check(:counter, parts.counter)
+  Id.from_bits(@bits_of(parts))
+}
+
+// Packs parts that are already known to fit.
+internal fn Layout.bits_of(self, parts: Parts) -> u64 {
+  proved require @fits(parts)
+
   proof bounds_of_number(self, parts.tick, parts.worker, parts.counter)
   above_counter = join(u64(parts.tick), u64(parts.worker), @worker_bits)
-  Id.from_bits(join(above_counter, u64(parts.counter), @counter_bits))
+  join(above_counter, u64(parts.counter), @counter_bits)
 }
 
 // Returns none if the identifier has more bits than the layout, and so can't have come from it.

@@ -163,10 +163,13 @@ pub type Event =
   | issue(now: Moment)
   | save(Id<Order>)
   | confirm(Id<Order>)
-  | start(span: Duration, max_lead: Lead?)  // For the first time, or after a crash.
+  | close
+  | save_closing_mark
+  | start(span: Duration, max_lead: Lead?)  // For the first time, or after a crash or a shutdown.
 
 // Runs a reserving worker whose user confirms nothing above the greatest saved mark, and resumes
-// from that. `switched_at` is its last identifier as a plain worker, if it has one.
+// from that. A closing mark replaces the saved ones at any time before the next start, or never.
+// `switched_at` is its last identifier as a plain worker, if it has one.
 pub fn issue_through_crashes(
   layout: Layout,
   worker: Int,
@@ -183,14 +186,23 @@ pub fn issue_through_crashes(
 
   var ids = List<Id<Order>>(), saved = switched_at
   var running: ReservingGenerator<Order>? = none
+  var has_closed = false, closing_mark: Id<Order>? = none
   for event in events {
     invariant every id in ids { saved is some(greatest) and id <= greatest }
     invariant if switched_at is some(first) { saved is some(greatest) and first <= greatest }
     invariant if running is some(sensor) {
       sensor.plain.layout == layout
-        and (if sensor.confirmed is some(mark) { saved is some(greatest) and mark <= greatest })
+        and sensor.is_closed == has_closed
+        and (if not has_closed and sensor.confirmed is some(mark) {
+          saved is some(greatest) and mark <= greatest
+        })
         and (if switched_at is some(first) { has_passed(sensor, first) })
         and every id in ids { has_passed(sensor, id) }
+    }
+
+    invariant if has_closed {
+      (if switched_at is some(first) { closing_mark is some(mark) and first <= mark })
+        and every id in ids { closing_mark is some(mark) and id <= mark }
     }
 
     match event {
@@ -207,7 +219,15 @@ pub fn issue_through_crashes(
           sensor.confirm(mark) catch _ {}
         }
       }
-      :start(span, max_lead) => running = restart(layout, worker, saved, span, max_lead)
+      :close => if edit running is some(sensor) {
+        closing_mark = sensor.close()
+        has_closed = true
+      }
+      :save_closing_mark => if has_closed { saved = closing_mark }
+      :start(span, max_lead) => {
+        running = restart(layout, worker, saved, span, max_lead)
+        has_closed = false
+      }
     }
   }
 
@@ -231,6 +251,81 @@ fn restart(
 
 spec fn has_passed(sensor: ReservingGenerator<Order>, id: Id<Order>) -> Bool {
   sensor.plain.last is some(last) and id.bits <= sensor.plain.layout.number(last)
+}
+
+pub fn the_closing_mark_is_the_last_issued(
+  edit sensor: ReservingGenerator<Order>,
+  now: Moment,
+) -> Bool {
+  claim result
+
+  last = sensor.issue(now) catch _ { return true }
+  sensor.close() == last
+}
+
+pub fn an_unused_worker_closes_as_it_started(
+  layout: Layout,
+  worker: Int,
+  saved: Id<Order>?,
+  span: Duration,
+  max_lead: Lead?,
+  mark: Id<Order>,
+) -> Bool {
+  claim result
+
+  var sensor = restart(layout, worker, saved, span, max_lead) else return true
+  sensor.confirm(mark) catch _ {}
+  sensor.close() == saved
+}
+
+pub type Step = reading(Moment) | planned_restart
+
+// Runs a worker through planned restarts, beside a copy of it that keeps running.
+pub fn planned_restarts_change_no_identifier(
+  sensor: ReservingGenerator<Order>,
+  steps: [Step],
+) -> Bool {
+  proved require not sensor.is_closed
+  claim result
+
+  var restarted = sensor, kept_running = sensor
+  for step in steps {
+    invariant restarted.plain == kept_running.plain
+    invariant not restarted.is_closed and not kept_running.is_closed
+
+    match step {
+      :reading(now) => {
+        id = issue_as_asked(edit restarted, now)
+        if id != issue_as_asked(edit kept_running, now) { return false }
+      }
+      :planned_restart => {
+        mark = restarted.close()
+        plain = restarted.plain
+        restarted =
+          restart(plain.layout, plain.worker, mark, sensor.span, plain.max_lead) else return false
+      }
+    }
+  }
+
+  true
+}
+
+// Issues an identifier, and first confirms a mark if the worker asks for one.
+fn issue_as_asked(edit sensor: ReservingGenerator<Order>, now: Moment) -> Id<Order>? {
+  proved require not sensor.is_closed
+  claim not sensor.is_closed
+  claim if (old sensor).plain.next(now) returns issued {
+    result == issued.0 and sensor.plain == issued.1
+  } else {
+    result is none and sensor.plain == (old sensor).plain
+  }
+
+  sensor.issue(now) catch refusal {
+    :unreserved(mark) = refusal else return none
+    proof a_mark_covers_the_next_identifier(sensor, now)
+    sensor.confirm(mark) catch _ { return none }
+    sensor.issue(now) catch _ { return none }
+  }
 }
 
 // This holds even if any other mark is confirmed in the meantime.
@@ -314,6 +409,28 @@ pub proof fn a_steady_clock_is_never_called_wild(
   }
 }
 
+// A closing mark that was issued isn't a span ahead, so the comparison has to allow the span too.
+pub proof fn a_steady_clock_is_never_called_wild_after_closing(
+  before: ReservingGenerator<Order>,
+  issued_at: Moment,
+  after: ReservingGenerator<Order>,
+  now: Moment,
+  elapsed: Duration,
+) {
+  spec layout = before.plain.layout
+
+  require after.plain.layout == layout, after.confirmed is none
+  require elapsed >= 0s, now - issued_at <= elapsed
+
+  claim if before.next(issued_at) returns issued
+      and after.plain.last == layout.unpack(issued.0)
+      and after.mark_to_save(now) returns mark
+      and layout.time_of(issued.0) is some(saved_time)
+      and layout.time_of(mark) is some(time) {
+    time - saved_time <= elapsed + layout.tick_length + after.span
+  }
+}
+
 // A module's `must not panic` lets a call demand more of its caller, by a `require` or a narrower
 // type, and the caller would then panic. So this makes each call with any arguments at all.
 pub fn no_call_panics(
@@ -349,6 +466,7 @@ pub fn no_call_panics(
   _ = sensor.next(moment) catch _ {}
   _ = sensor.issue(moment) catch _ {}
   sensor.confirm(id) catch _ {}
+  _ = sensor.close()
 }
 
 pub proof fn text_reads_back(id: Id<Order>) {

@@ -39,6 +39,11 @@ pub type ReservingGenerator<Kind> {
       and if old @plain.last is some(before) { @plain.last is some(after) and before <= after }
   }
 
+  // A closing mark never goes stale, since no method reopens a closed worker or moves it on.
+  claim every method {
+    if old @is_closed { @is_closed and @plain == old @plain }
+  }
+
 ReservingGenerator is Equal
 
 pub data NegativeSpan { span: Duration }
@@ -88,6 +93,7 @@ pub fn ReservingGenerator.new(
     result.plain == Generator<Kind>.new(layout, worker, max_lead)
       and result.span == span
       and result.confirmed is none
+      and not result.is_closed
   }
 
   claim if Generator<Kind>.new(layout, worker, max_lead) fails expected {
@@ -113,6 +119,7 @@ pub fn ReservingGenerator.resume(
     result.plain == Generator.resume(layout, worker, last, max_lead)
       and result.span == span
       and result.confirmed is none
+      and not result.is_closed
   }
 
   claim if Generator.resume(layout, worker, last, max_lead) fails expected {
@@ -214,7 +221,7 @@ pub fn ReservingGenerator.confirm(edit self, mark: Id<Kind>) fails BadResume {
   }
 
   claim if succeeds { @confirmed == max(mark, old @confirmed else mark) }
-  claim @plain == old @plain and @span == old @span
+  claim @plain == old @plain and @span == old @span and @is_closed == old @is_closed
 
   // A mark is only any use if the worker could resume from it.
   _ = Generator.resume(@plain.layout, @plain.worker, mark)
@@ -224,9 +231,13 @@ pub fn ReservingGenerator.confirm(edit self, mark: Id<Kind>) fails BadResume {
 // Tells the worker that it's about to be shut down, and returns its closing mark: the last
 // identifier that it issued or resumed from. Save that in place of the saved mark, or if it's none,
 // remove the saved mark. The worker never issues again, since resuming would repeat what it issued.
-pub fn ReservingGenerator.close(edit self) -> Id<Kind>? {
+pub fn ReservingGenerator.close(edit self) -> Id<Kind>? fails nothing {
+  claim (result is none) == (@plain.last is none)
+  claim if result is some(mark) { @plain.layout.unpack(mark) == @plain.last }
+  claim self == ReservingGenerator { ..old self, is_closed: true }
+
   @is_closed = true
-  @plain.layout.pack<Kind>(try @plain.last) catch _ { panic("a generator's last parts fit") }
+  Id.from_bits(@plain.layout.bits_of(try @plain.last))
 }
 
 fn ReservingGenerator.has_reserved(self, id: Id<Kind>) -> Bool {

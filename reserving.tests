@@ -309,3 +309,14 @@ test "a closed worker issues nothing, even once a save that was under way is con
   expect sensor.close() == own(5, 0)
   expect sensor == before
 }
+
+test "README.md's comparison allows the span too, after a planned restart" {
+  var sensor = running_sensor()
+  planned_restart(edit sensor, closing_mark: own(5, 0))
+
+  // The closing mark was issued at 5s, and 11s have passed.
+  for (reading, is_wild) in [(16s, false), (0s, false), (18s, true), (200s, true)] {
+    time = small.time_of(sensor.mark_to_save(epoch + reading)) else panic("it's the layout's")
+    expect (time - (epoch + 5s) > 11s + small.tick_length + sensor.span) == is_wild
+  }
+}
