@@ -108,14 +108,26 @@ fn label(edit sensor: ReservingGenerator<Reading>, now: Moment) -> Id<Reading> {
   }
 }
 
+// If saves can overlap, this has to take its turn too.
+fn shut_down(edit sensor: ReservingGenerator<Reading>) {
+  match sensor.close() {
+    some(mark) => io.save("mark", mark.text())  // Not `save`, which would keep a greater mark.
+    none => io.remove("mark")
+  }
+}
+
 fn main() {
   var sensor = start(worker: 7)
   first = label(edit sensor, Clock.now())        // This saves a mark.
   second = label(edit sensor, Clock.now() + 1s)  // This needn't.
 
+  shut_down(edit sensor)  // The sensor is restarted on purpose.
+  sensor = start(worker: 7)
+  third = label(edit sensor, Clock.now() + 2s)  // This is dated at its reading.
+
   sensor = start(worker: 7)  // The sensor crashes, and resumes from its mark.
-  third = label(edit sensor, Clock.now() + 2s)
-  Console.print("{first} < {second} < {third}")
+  fourth = label(edit sensor, Clock.now() + 3s)  // This is dated about an hour ahead.
+  Console.print("{first} < {second} < {third} < {fourth}")
 }
 ```
 
@@ -127,19 +139,35 @@ fn main() {
 | `sensor.mark_to_save(now)` | Returns that mark early, so that you can save it in the background. It changes nothing and ignores `max_lead`, so it fails only with `:before_epoch` or `:out_of_time`. |
 | `sensor.confirm(mark)` | Says that a mark is saved. It takes any of the worker's identifiers, and one that's no greater than the confirmed mark changes nothing. It refuses what `resume` would. |
 | `sensor.confirmed` | Is the confirmed mark, or none. |
+| `sensor.close()` | Says that the worker is about to be shut down, and returns its closing mark, or none. It's never refused. From then on, `next` and `issue` always fail with `:out_of_time`. |
+| `sensor.is_closed` | Is whether it has been closed, which tells that refusal from the layout's running out. |
 
 **The mark to save** has a full counter. Its tick is the latest of the next identifier's, the confirmed mark's, and the one that holds `now` plus the span (or the layout's last, if that's earlier).
 
 **What you have to do**
 - **Confirm a mark only once it's safely saved,** and resume from the greatest saved mark.
-- **Never replace a saved mark with a lower one.** Saves can finish out of order, so keep the greater of the two.
+- **Never replace a saved mark with a lower one,** except with a closing mark. Saves can finish out of order, so keep the greater of the two.
 - **If tasks share a worker, retry in a loop,** since another task may use up a mark before you try again.
-- **Look at a mark before you save it, if your clock can be wild.** A reading that's refused leaves no trace if you ignore its mark, but once that's saved, the worker resumes from it however far ahead it is. Don't compare it with the clock, which agrees with it. Compare `layout.time_of(mark)` with the time of your greatest saved mark. With the same span, a good mark is later by at most one tick plus the time since you got that one. Measure that time by `Clock.monotonic()`, or after a restart, allow the longest that the device can have been off. If the mark is later than that, or has no time, read the clock again or check it against another source. It may only have been set right. A first mark, or the first after switching or changing the span, can only be checked against another source.
+- **Look at a mark before you save it, if your clock can be wild.** A reading that's refused leaves no trace if you ignore its mark, but once that's saved, the worker resumes from it however far ahead it is. Don't compare it with the clock, which agrees with it. Compare `layout.time_of(mark)` with the time of your greatest saved mark. With the same span, a good mark is later by at most one tick plus the time since you got that one. Measure that time by `Clock.monotonic()`, or after a restart, allow the longest that the device can have been off. If the saved mark is a closing mark, count from when the worker issued it or asked for it, and allow a span more. If the mark is later than that, or has no time, read the clock again or check it against another source. It may only have been set right. A first mark, or the first after switching or changing the span, can only be checked against another source.
 
 **What it costs**
 - **After a crash, embedded times can be a span ahead,** plus a tick, until the clock catches up. The worker can't tell how much of its reservation it used, so it skips all of it. Further crashes don't add another span, though each can add a tick.
 - **A `max_lead` that's shorter than the span means a wait after a crash,** of up to the difference plus a tick. Until then the worker is refused with `:too_far_ahead`.
 - **While the clock is over a span behind the worker, a mark covers only one tick,** so there's a save each time that the counter fills.
+
+### A planned restart
+Before an update or a sleep, close the worker, so that it needn't skip the rest of its reservation. It then issues just what it would have if it had kept running, with no extra lead or wait.
+
+1. Call `close()`. It returns the *closing mark*: the last identifier that the worker issued, or if it has issued nothing since it started, the one that it resumed from. A new worker that has issued nothing has none.
+2. Save that in place of the saved mark, even if it's lower, as `shut_down` does above. If you keep several marks, it replaces them all. If it's none, remove any saved mark.
+3. Start in the usual way. Nothing is reserved, so the first reading saves a mark.
+
+If the power goes before step 2 is done, the worker resumes from the old mark, as after a crash.
+
+- **A closed worker never issues again,** whatever you confirm, since resuming would repeat those identifiers. To call off a shutdown, carry on with steps 2 and 3.
+- **Close the worker that you issue from, and not a copy.** The original would still be open.
+- **Finish step 2, or give it up for good, before step 3.** A closing mark that's saved late could replace the restarted worker's mark, and a crash would then repeat identifiers.
+- **Let background saves finish before step 2.** A greater mark that's saved afterward is safe, but costs what a crash does.
 
 ## What's proved
 These hold for every layout and every clock reading. The rules that compare several calls are in proved.stet. "Issuing" and "Refusals" are about a `Generator`.
@@ -157,13 +185,18 @@ These hold for every layout and every clock reading. The rules that compare seve
 - A layout, a worker number or a part is refused exactly when it's out of range, and `resume` refuses exactly the identifiers that are too wide or another worker's. Each failure names something that really is wrong, with the right numbers.
 
 **Reserving**
-- A reserving worker issues exactly when a plain one would and that identifier is no greater than its confirmed mark, and it issues that identifier. Otherwise it gives the plain worker's refusal, or if there's none, the mark to save.
-- Through any run of clock readings, saves and crashes, its identifiers strictly increase, and follow any that it switched from. That supposes that you confirm nothing above the greatest saved mark, and resume from that.
-- Once the mark that a refusal gave is confirmed, issuing at the same clock reading succeeds, if nothing was issued in between.
+- Until it's closed, a reserving worker issues exactly when a plain one would and that identifier is no greater than its confirmed mark, and it issues that identifier. Otherwise it gives the plain worker's refusal, or if there's none, the mark to save.
+- Through any run of clock readings, saves, crashes and planned restarts, its identifiers strictly increase, and follow any that it switched from. That supposes that you confirm nothing above the greatest saved mark, and resume from that. A closing mark may replace the saved ones at any time before the next start, or never.
+- Once the mark that a refusal gave is confirmed, issuing at the same clock reading succeeds, if nothing was issued in between and the worker wasn't closed.
 - A refusal leaves it as it was. No method that updates it in place lowers its confirmed mark, or takes it past that mark.
 - The mark to save is the one that's described above. It's above all that the worker has issued or resumed from, and no lower than the confirmed mark. Asking is refused exactly as a plain worker with no `max_lead` would be.
 - `new` and `resume` refuse what a plain worker's do, and otherwise just a negative span. `confirm` refuses what `resume` does, and otherwise keeps the greater mark and changes nothing else.
-- The comparison for spotting a wild mark passes any mark from a clock that has kept time or stepped back, if both marks have a time. That it catches a wild one is only tested.
+- The comparison for spotting a wild mark passes any mark from a clock that has kept time or stepped back, if both marks have a time. That includes the first mark after a planned restart. That it catches a wild one is only tested.
+
+**Planned restarts**
+- `close` is never refused, and changes nothing but `is_closed`. It returns the last identifier that the worker issued, or else the one that it resumed from, or else none.
+- A closed worker refuses to issue at every clock reading, and no method that updates it in place reopens it.
+- Through any run of clock readings and planned restarts with the same settings, a worker whose marks are confirmed as it asks issues just what it would have if it had kept running, which is what a plain worker would.
 
 **Parts and times**
 - Unpacking undoes packing, packing undoes unpacking, and identifiers sort as their parts do.
@@ -178,12 +211,12 @@ These hold for every layout and every clock reading. The rules that compare seve
 **Panics.** The package's code doesn't panic, and no call in the tables panics for any arguments. But a negative `max_lead` is the caller's mistake, and is stopped by its type, at run time if need be.
 
 ### Where the proofs stop
-- They can't see whether you keep to "What you have to do". Two workers with one number, a copied generator, a mark that's confirmed but not saved, or a restart from an older identifier can all repeat identifiers.
+- They can't see whether you keep to "What you have to do". Two workers with one number, a copied generator, a mark that's confirmed but not saved, a closing mark that's saved after the next start, or a restart from an older identifier can all repeat identifiers.
 - They're made for sample marker types, which the code never looks at, and they assume the claims of Stet's standard library.
 
 ## What's only tested
-- **That mixing kinds doesn't compile.** test/misuse.sh adds the package to an empty project, and tries passing, storing, comparing, resuming, confirming and issuing with the wrong kind. It also tries to change each field of an identifier, a generator and a layout, and to reach the plain generator inside a reserving one. You can still change a kind on purpose, by way of `from_bits`, `parse` or `pack`.
-- **The two examples above,** which test/readme.sh takes from this file and runs with a fake clock. The sensor's is also run through crashes and disk failures.
+- **That mixing kinds doesn't compile.** test/misuse.sh adds the package to an empty project, and tries passing, storing, comparing, resuming, confirming, closing and issuing with the wrong kind. It also tries to change each field of an identifier, a generator and a layout, and to reach the plain generator inside a reserving one. You can still change a kind on purpose, by way of `from_bits`, `parse` or `pack`.
+- **The two examples above,** which test/readme.sh takes from this file and runs with a fake clock. The sensor's is also run through planned restarts, crashes and disk failures.
 - **What reserving costs,** and how many saves it makes.
 - The JSON or bytes around an identifier's text, the defaults of `tick_length` and `max_lead`, and the wording of failures.
 

@@ -38,15 +38,15 @@ import system { FakeDisk, FakeLog, FakeStdout }
 
 with Fs, Disk, FileInfo, FileControl = FakeDisk.new()
 
-test "README.md's sensor resumes above its mark" {
+test "README.md's sensor skips its reservation after a crash, but not after a planned restart" {
   var stdout = FakeStdout.new()
   var clock = FakeClock { ms: 1_803_891_600_000, frozen: true }  // 2027-03-01 09:00
   code = with Clock = edit clock, Console = edit stdout, Log = FakeLog.new() { main() }
   expect code == 0
 
-  // These are dated 09:00:00, 09:00:01 and 10:00:00.001, and the mark 10:00:02.
-  expect stdout.out.utf8_lossy() == "00K3HCPG00W00 < 00K3HCTD00W00 < 00K3Z45040W00\n"
-  expect io.read_text("mark") == "00K3Z4CT00ZZZ"
+  // These are dated 09:00:00, 09:00:01, 09:00:02 and 10:00:02.001, and the mark 10:00:03.
+  expect stdout.out.utf8_lossy() == "00K3HCPG00W00 < 00K3HCTD00W00 < 00K3HCYA00W00 < 00K3Z4CT40W00\n"
+  expect io.read_text("mark") == "00K3Z4GQ00ZZZ"
 }
 
 test "it doesn't start afresh from a damaged mark, or save a lower one" {
@@ -57,18 +57,27 @@ test "it doesn't start afresh from a damaged mark, or save a lower one" {
   expect start(7) fails DamagedMark { .. }
 }
 
+test "a new sensor that's shut down unused removes its saved mark" {
+  var sensor = start(7)
+  save(sensor.mark_to_save(epoch))
+  shut_down(edit sensor)
+  expect saved_mark() is none
+}
+
 // The labels that others have seen, which outlast a crash.
 shared port Sent = Labels { add, all }
 type Labels { ids: List<Id<Reading>> = [] }
 fn Labels.add(edit self, id: Id<Reading>) { @ids.push(id) }
 fn Labels.all(self) -> List<Id<Reading>> { @ids }
 
-test "it never goes back, through crashes, disk failures and power cuts" with Sent = Labels {} {
+test "it never goes back, through shutdowns, crashes, disk failures and power cuts" with Sent = Labels {} {
+  is_planned = each(false, true)
   for hours in [[5, 5, 7], [6, 1, 9]] {
     simulate(() => sim.with_crashes(() => {
       {
         var sensor = start(7)
         for hour in hours { Sent.add(label(edit sensor, epoch + hour * 1h)) }
+        if is_planned { shut_down(edit sensor) }
       } catch _ {}
     }))
 
