@@ -291,7 +291,6 @@ pub fn planned_restarts_change_no_identifier(
   var restarted = sensor, kept_running = sensor
   for step in steps {
     invariant restarted.plain == kept_running.plain
-    invariant not restarted.is_closed and not kept_running.is_closed
 
     match step {
       :reading(now) => {
