@@ -168,6 +168,7 @@ If the power goes before step 2 is done, the worker resumes from the old mark, a
 - **Close the worker that you issue from, and not a copy.** The original would still be open.
 - **Finish step 2, or give it up for good, before step 3.** A closing mark that's saved late could replace the restarted worker's mark, and a crash would then repeat identifiers.
 - **Let background saves finish before step 2.** A greater mark that's saved afterward is safe, but costs what a crash does.
+- **After step 3, confirm no mark that was saved before step 2,** even if you only hear of its save then. The closing mark has replaced it, but `confirm` can't tell, and a crash could then repeat identifiers.
 
 ## What's proved
 These hold for every layout and every clock reading. The rules that compare several calls are in proved.stet. "Issuing" and "Refusals" are about a `Generator`.
@@ -180,15 +181,15 @@ These hold for every layout and every clock reading. The rules that compare seve
 - Under `max_lead`, no new tick starts more than that long after the clock. A running worker that only has to wait gets `:too_far_ahead`, and `retry_at` is the first moment at which a call succeeds.
 
 **Refusals**
-- A generator refuses exactly when a reason in the table above applies, or with `:out_of_time` if it has a `max_lead` and the tick to borrow starts later than any Moment. A refusal leaves it as it was.
+- A generator refuses exactly when a reason in the table of failures applies, or with `:out_of_time` if it has a `max_lead` and the tick to borrow starts later than any Moment. A refusal leaves it as it was.
 - Without a `max_lead`, no burst and no step back stops a running worker before the layout's last tick.
 - A layout, a worker number or a part is refused exactly when it's out of range, and `resume` refuses exactly the identifiers that are too wide or another worker's. Each failure names something that really is wrong, with the right numbers.
 
 **Reserving**
 - Until it's closed, a reserving worker issues exactly when a plain one would and that identifier is no greater than its confirmed mark, and it issues that identifier. Otherwise it gives the plain worker's refusal, or if there's none, the mark to save.
-- Through any run of clock readings, saves, crashes and planned restarts, its identifiers strictly increase, and follow any that it switched from. That supposes that you confirm nothing above the greatest saved mark, and resume from that. A closing mark may replace the saved ones at any time before the next start, or never.
+- Through any run of clock readings, saves, crashes and planned restarts, its identifiers strictly increase, and follow any that it issued as a plain worker. That supposes that you resume from the greatest saved mark, and never confirm one above it. A closing mark may replace the saved marks at any time before the next start, or never. Once it has, they no longer count as saved.
 - Once the mark that a refusal gave is confirmed, issuing at the same clock reading succeeds, if nothing was issued in between and the worker wasn't closed.
-- A refusal leaves it as it was. No method that updates it in place lowers its confirmed mark, or takes it past that mark.
+- A refusal leaves it as it was. No method that updates it in place lowers its confirmed mark, or moves the worker past that mark.
 - The mark to save is the one that's described above. It's above all that the worker has issued or resumed from, and no lower than the confirmed mark. Asking is refused exactly as a plain worker with no `max_lead` would be.
 - `new` and `resume` refuse what a plain worker's do, and otherwise just a negative span. `confirm` refuses what `resume` does, and otherwise keeps the greater mark and changes nothing else.
 - The comparison for spotting a wild mark passes any mark from a clock that has kept time or stepped back, if both marks have a time. That includes the first mark after a planned restart. That it catches a wild one is only tested.
@@ -211,7 +212,7 @@ These hold for every layout and every clock reading. The rules that compare seve
 **Panics.** The package's code doesn't panic, and no call in the tables panics for any arguments. But a negative `max_lead` is the caller's mistake, and is stopped by its type, at run time if need be.
 
 ### Where the proofs stop
-- They can't see whether you keep to "What you have to do". Two workers with one number, a copied generator, a mark that's confirmed but not saved, a closing mark that's saved after the next start, or a restart from an older identifier can all repeat identifiers.
+- They can't see whether you keep to "What you have to do" and "A planned restart". Two workers with one number, a copied generator, a mark that's confirmed but not saved, a mark that's confirmed after a closing mark has replaced it, a closing mark that's saved after the next start, or a restart from an older identifier can all repeat identifiers.
 - They're made for sample marker types, which the code never looks at, and they assume the claims of Stet's standard library.
 
 ## What's only tested
