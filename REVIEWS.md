@@ -41,3 +41,42 @@ README.md or NOTES.md names each of these, and each was seen.
 - **A negative `max_lead` that's worked out at run time panics,** while a negative span is a failure that can be caught.
 
 The owner has already settled that a generator can be copied, and that a forward jump is believed. Both behave as README.md warns.
+
+## 2027-01-06, a second look, where the first didn't
+### What was tried
+All of this was run from separate projects that added the package at 323b58d.
+- README.md's sensor as a built program: killed 300 times among saves and planned restarts, with nine damaged or foreign marks, and with its mark behind a link. Its 20,474 identifiers from the kills all increased, and each bad mark was refused. In a test, a canceled save confirmed nothing.
+- README.md's check for a wild mark after a crash, and its bounds on the lead and the wait after repeated crashes, with generated ticks, spans and limits. The bounds held.
+- The ticket's "as fast", against d10fca0. A plain worker takes the same 60 instructions for an identifier, and a reserving one 100 where it took 99, counting the caller's loop.
+- Markers that are variants, ranged types, generic types or namesakes in two modules, and six ways to get at a generator's insides. Only two aliases of one type could be mixed, which is right.
+- Sets and sorts of 2 million identifiers with up to 43 low bits all 0, which each took under 0.2s. Identifiers in CSV, as JSON keys and in Postgres.
+- A JavaScript build, which gave the same 8,000 identifiers as a native one, 2,000 of them with the top bit set. A user's `stet release` and `stet prove deps` both passed.
+
+No call gave a wrong answer. Both bugs are in what README.md gives a user to copy or follow.
+
+### Bugs
+**1. If the sensor's mark is behind a link, shutting it down unused makes it repeat identifiers after an update.** A device that keeps each version in a folder of its own, with a link to storage that lasts, meets this if it's ever shut down before its first reading.
+
+Input: the folders `state`, `v1` and `v2`, where `v1/mark` and `v2/mark` are links to `../state/mark`, and no mark is saved yet. Each run uses the functions of README.md's sensor.
+1. In v1, `start` and then `shut_down`, with no reading.
+2. In v1, `start`, label each second from 5s to 3,604s, and `shut_down`.
+3. In v2, with the clock set back, do the same as in step 2.
+
+- **The right answer:** no identifier repeats, by rules 3 and 8 of NOTES.md. Every restart was planned, and every save succeeded. Without step 1, none did repeat.
+- **What it did:** after step 1 the link in v1 was gone, and step 2 saved its marks in a plain file there. Step 3 started as a new worker, and issued all 3,600 identifiers again, from `000000KH00W00` on, with no failure at any step.
+- **It goes back with a good clock too.** After step 1, label at 5s, crash, label at 10s and shut down, all in v1. That last label is `0000DR2140W00`, and v2's label at 20s is the lower `000002E400W00`.
+
+**2. After a crash, README.md's check for a wild mark rejects good marks.** It allows one tick plus the time since you got the saved mark, and for that time it says "after a restart, allow the longest that the device can have been off".
+
+Input: README.md's sensor, with a perfect clock, on a device that's never off for over 5 minutes. It labels each second from 0s to 30m, crashes, and is back 10s later.
+
+- **The right answer:** the next mark passes. The clock kept time, and README.md calls it proved that the comparison "passes any mark from a clock that has kept time".
+- **What it did:** the saved mark was dated 01:00:00 and the new one 01:30:10. That's 30m 10s later, where 5m and a tick are allowed, so the mark is called wild. With the crash at each of the hour's 60 minutes, 55 were. Reading the clock again only gives a later mark, and an offline sensor has no other source, so one that keeps to the check labels nothing more.
+
+### For the owner to decide
+Each of these was seen, and none is counted as a bug.
+- **The sensor takes a mark that it can't see for no mark.** Started in another folder, or with its link leading into an empty mount point, it began as a new worker and repeated identifiers. `stet doc io.save` also warns that a power cut on FAT or exFAT can lose the file, which would look the same. That wasn't tried.
+- **One function can't pass on the refusals of two kinds of reserving worker.** Calling a generic `label` for an order and then a customer doesn't compile: "It can't have two failures from one declaration". The caller has to catch one and convert it, which README.md doesn't mention.
+- **A retry loop that reads the clock again never ends if a save takes longer than the span.** With 5ms saves and a span of 0s or 4ms, all 1,000 tries were refused, and each asked for another save. README.md says to "retry in a loop", but not to keep the same reading.
+- **SQL gets an identifier as its text,** though README.md speaks of a signed column. As a bigint, Postgres refused `00K3HCPG00W00`, but took `0000000000123`, which is 1,091, as 123. `Int(id.bits)` works.
+- **Rule 9 of NOTES.md promises a little too much.** If another task uses up the confirmed mark first, issuing at the same reading is refused again. README.md has that condition, and rule 9 doesn't.
