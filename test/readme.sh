@@ -3,12 +3,6 @@
 set -eu
 . test/support/user_project.sh
 
-# Prints the example with this number, counting from 1.
-example() {
-  awk -v wanted="$1" '/^```/ { inside = ($0 == "```stet" && ++seen == wanted); next } inside' \
-    "$package/README.md"
-}
-
 example 1 > src/main.stet
 
 # The clock is a fake, so the output is exact, and doesn't depend on this machine's date.

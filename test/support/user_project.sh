@@ -9,3 +9,9 @@ cd "$project"
 mkdir src
 grep '^stet ' "$package/package.stet" > package.stet
 stet add "$package" local/tickid
+
+# Prints README.md's example with this number, counting from 1.
+example() {
+  awk -v wanted="$1" '/^```/ { inside = ($0 == "```stet" && ++seen == wanted); next } inside' \
+    "$package/README.md"
+}

@@ -1,0 +1,63 @@
+#!/bin/sh
+# Runs README.md's sensor as a built program on a real disk. The folders v1 and v2 each have a link
+# to the same mark in the folder state.
+set -eu
+. test/support/user_project.sh
+
+example 2 | sed '/^fn main/,/^}/d' > src/main.stet
+cat >> src/main.stet <<'END'
+
+// Starts the sensor, labels each second in a range, and then crashes or shuts down.
+fn main() {
+  [from, to, ending] = Env.args() else panic("it takes three arguments")
+  first = from.to_int() else panic("it's a number")
+  last = to.to_int() else panic("it's a number")
+  var sensor = start(worker: 7)
+  for second in first..=last { Console.print("{label(edit sensor, epoch + second * 1s)}") }
+  if ending == "shut-down" { shut_down(edit sensor) }
+}
+END
+stet build --dev src/main.stet -o sensor
+
+new_device() {
+  rm -rf state v1 v2
+  mkdir state v1 v2
+  ln -s ../state/mark v1/mark
+  ln -s ../state/mark v2/mark
+}
+
+# run FOLDER FIRST_SECOND LAST_SECOND crash|shut-down
+run() { (cd "$1" && ../sensor "$2" "$3" "$4") > labels; }
+
+run_unused() { run "$1" 1 0 "$2"; }
+
+failures=0
+
+report() {
+  echo "$case: $1"
+  failures=$((failures + 1))
+}
+
+last_label_is() {
+  [ "$(tail -n 1 labels)" = "$1" ] || report "the label is $(tail -n 1 labels), and not $1"
+}
+
+case="An update"
+new_device
+run_unused v1 shut-down
+[ -L v1/mark ] && [ -L v2/mark ] || report "a link is gone"
+run v1 5 3604 shut-down
+last_label_is 0000DQY400W00
+run v2 5 5 crash
+last_label_is 0000DQY400W01
+
+case="An update, with a good clock"
+new_device
+run_unused v1 shut-down
+run v1 5 5 crash
+run v1 10 10 shut-down
+last_label_is 0000DR2140W00
+run v2 20 20 crash
+last_label_is 0000DR2140W01
+
+[ "$failures" -eq 0 ]
