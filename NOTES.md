@@ -18,6 +18,8 @@ A worker has one generator for each kind, and these hold within a kind.
 9. Once the mark that a refusal gave is confirmed, issuing at the same clock reading succeeds, unless the worker has been closed since.
 10. A reserving worker's refusals change nothing, and its confirmed mark never falls.
 11. Closing a reserving worker is never refused. Its closing mark is the last identifier that it issued, or else the one that it resumed from, or else none. It issues nothing afterward.
+12. README.md's sensor, used as README.md says, never repeats an identifier or goes back.
+13. No shutdown changes where the sensor's marks are kept.
 
 ## Other rules
 - Ticks are counted from the layout's epoch, and not from 1970, so an epoch needn't be a whole number of ticks.

@@ -80,10 +80,12 @@ data DamagedMark { text: Text }
 
 const epoch = Moment.from_seconds(1_798_761_600)
 const layout = Layout.new(epoch, time_bits: 41, worker_bits: 10, counter_bits: 12)
+const no_mark = "new"  // What the file holds while there's no mark.
 
-// Only a missing file means that there's no mark. To start afresh would repeat identifiers.
+// A damaged file is refused, since to start afresh would repeat identifiers.
 fn saved_mark() -> Id<Reading>? {
   text = io.read_text("mark") catch io.Error { reason: :missing, .. } { return none }
+  if text == no_mark { return none }
   Id<Reading>.parse(text) else fail DamagedMark { text }
 }
 
@@ -112,7 +114,7 @@ fn label(edit sensor: ReservingGenerator<Reading>, now: Moment) -> Id<Reading> {
 fn shut_down(edit sensor: ReservingGenerator<Reading>) {
   match sensor.close() {
     some(mark) => io.save("mark", mark.text())  // Not `save`, which would keep a greater mark.
-    none => io.remove("mark")
+    none => io.save("mark", no_mark)  // If "mark" is a link, removing it would lose later marks.
   }
 }
 
@@ -159,7 +161,7 @@ fn main() {
 Before an update or a sleep, close the worker, so that it needn't skip the rest of its reservation. It then issues just what it would have if it had kept running, with no extra lead or wait.
 
 1. Call `close()`. It returns the *closing mark*: the last identifier that the worker issued, or if it has issued nothing since it started, the one that it resumed from. A new worker that has issued nothing has none.
-2. Save that in place of the saved mark, even if it's lower, as `shut_down` does above. If you keep several marks, it replaces them all. If it's none, remove any saved mark.
+2. Save that in place of the saved mark, even if it's lower, as `shut_down` does above. If you keep several marks, it replaces them all. If it's none, save that there's no mark, in the same place. Don't remove the file: if it's a link, later marks would be saved somewhere else, and lost with that folder.
 3. Start in the usual way. Nothing is reserved, so the first reading saves a mark.
 
 If the power goes before step 2 is done, the worker resumes from the old mark, as after a crash.
@@ -217,7 +219,7 @@ These hold for every layout and every clock reading. The rules that compare seve
 
 ## What's only tested
 - **That mixing kinds doesn't compile.** test/misuse.sh adds the package to an empty project, and tries passing, storing, comparing, resuming, confirming, closing and issuing with the wrong kind. It also tries to change each field of an identifier, a generator and a layout, and to reach the plain generator inside a reserving one. You can still change a kind on purpose, by way of `from_bits`, `parse` or `pack`.
-- **The two examples above,** which test/readme.sh takes from this file and runs with a fake clock. The sensor's is also run through planned restarts, crashes and disk failures.
+- **The two examples above,** which test/readme.sh takes from this file and runs with a fake clock. The sensor's is also run through planned restarts, crashes and disk failures, and with its mark behind a link, through generated lives (test/lives.sh) and updates on a real disk (test/folders.sh).
 - **What reserving costs,** and how many saves it makes.
 - The JSON or bytes around an identifier's text, the defaults of `tick_length` and `max_lead`, and the wording of failures.
 

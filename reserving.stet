@@ -230,7 +230,7 @@ pub fn ReservingGenerator.confirm(edit self, mark: Id<Kind>) fails BadResume {
 
 // Tells the worker that it's about to be shut down, and returns its closing mark: the last
 // identifier that it issued or resumed from. Save that in place of the saved mark, or if it's none,
-// remove the saved mark. The worker never issues again, since resuming would repeat what it issued.
+// save that there's none. The worker never issues again, since resuming would repeat what it did.
 pub fn ReservingGenerator.close(edit self) -> Id<Kind>? fails nothing {
   claim (result is none) == (@plain.last is none)
   claim if result is some(mark) { @plain.layout.unpack(mark) == @plain.last }

@@ -51,7 +51,7 @@ test "it doesn't start afresh from a damaged mark, or save a lower one" {
   expect start(7) fails DamagedMark { .. }
 }
 
-test "a new sensor that's shut down unused removes its saved mark" {
+test "a new sensor that's shut down unused drops its saved mark" {
   var sensor = start(7)
   save(sensor.mark_to_save(epoch))
   shut_down(edit sensor)
