@@ -42,6 +42,12 @@ last_label_is() {
   [ "$(tail -n 1 labels)" = "$1" ] || report "the label is $(tail -n 1 labels), and not $1"
 }
 
+start_is_refused() {
+  if run v1 5 5 shut-down 2> errors; then report "it started, and labelled $(cat labels)"; fi
+  grep -q "nothing is saved" errors || report "it doesn't say that nothing is saved"
+  [ -z "$(ls -A state)" ] || report "it wrote $(ls -A state)"
+}
+
 case="An update"
 new_device
 run_unused v1 shut-down
@@ -59,5 +65,16 @@ run v1 10 10 shut-down
 last_label_is 0000DR2140W00
 run v2 20 20 crash
 last_label_is 0000DR2140W01
+
+case="Lost storage"
+new_device
+run v1 5 100 crash
+mv state unmounted
+mkdir state
+start_is_refused
+rm -r state
+mv unmounted state
+run v1 5 5 crash
+last_label_is 0000DR2140W00
 
 [ "$failures" -eq 0 ]
