@@ -15,7 +15,8 @@ with Fs, Disk, FileInfo, FileControl = FakeDisk.new()
 // The clock has few readings, over three spans, so that it often goes back to one that it had.
 type HalfHours = Int where 0 <= it <= 6
 
-type Step = reading(HalfHours) | crash | planned_restart | update
+type Attempt = start | reading(HalfHours) | shut_down
+type Step = reading(HalfHours) | crash | planned_restart | update | without_storage(Attempt)
 type Life = List<Step> where it.size <= 24
 
 type Device {
@@ -46,18 +47,40 @@ fn Device.read(edit self, now: Moment) {
   @last_label = id
 }
 
+fn Device.crash(edit self) {
+  if @last_label is not none { @unbroken = none }
+  @sensor = start(7)
+}
+
+// Only a reading that's already reserved can do without storage, and nothing may be written there.
+fn Device.try_without_storage(edit self, attempt: Attempt) {
+  io.rename("/state", "/unmounted")
+  io.make_folders("/state")
+  match attempt {
+    :start => expect start(7) fails
+    :reading(time) => {
+      now = epoch + time * 30m
+      if @sensor.next(now) succeeds { @read(now) } else { expect label(edit @sensor, now) fails }
+    }
+    :shut_down => expect shut_down(edit @sensor) fails
+  }
+
+  expect io.list_names("/state").is_empty()
+  io.remove("/state")
+  io.rename("/unmounted", "/state")
+  if attempt is :start | :shut_down { @crash() }
+}
+
 fn Device.live(edit self, step: Step) {
   match step {
     :reading(time) => @read(epoch + time * 30m)
-    :crash => {
-      if @last_label is not none { @unbroken = none }
-      @sensor = start(7)
-    }
+    :crash => @crash()
     :planned_restart | :update => {
       shut_down(edit @sensor)
       if step is :update { install() }
       @sensor = start(7)
     }
+    :without_storage(attempt) => @try_without_storage(attempt)
   }
 }
 
