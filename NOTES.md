@@ -20,6 +20,7 @@ A worker has one generator for each kind, and these hold within a kind.
 11. Closing a reserving worker is never refused. Its closing mark is the last identifier that it issued, or else the one that it resumed from, or else none. It issues nothing afterward.
 12. README.md's sensor, used as README.md says, never repeats an identifier or goes back.
 13. No shutdown changes where the sensor's marks are kept.
+14. A sensor that finds nothing saved is refused, and saves nothing. Setting up never discards a mark.
 
 ## Other rules
 - Ticks are counted from the layout's epoch, and not from 1970, so an epoch needn't be a whole number of ticks.
@@ -31,4 +32,6 @@ A worker has one generator for each kind, and these hold within a kind.
 - If a reserving worker's span is negative, and its number or its last identifier is wrong too, the span isn't what's reported.
 - In the mark to save, the clock reading plus the span is exact, even where it's later than any Moment.
 - A confirmed mark whose counter isn't full reserves only that far. Another worker's is refused even if it's below the confirmed mark.
+- A sensor that's set up and has issued nothing starts as new, unless it crashed with a mark already saved. It can't tell then that the mark is unused, so it resumes from it.
+- While its storage is missing, a running sensor still labels the readings that it has reserved.
 - Closing a worker again gives the same closing mark. A closed worker keeps its confirmed mark, and answers `confirm` and `mark_to_save` as an open one would.

@@ -77,14 +77,35 @@ import local/tickid { Id, Layout, ReservingGenerator }
 
 type Reading {}
 data DamagedMark { text: Text }
+type SetUpError = not_set_up | already_set_up
+
+SetUpError is Shown {
+  fn text(self) -> Text {
+    match self {
+      :not_set_up => "nothing is saved: the sensor's storage is missing, or it was never set up"
+      :already_set_up => "the sensor is already set up"
+    }
+  }
+}
 
 const epoch = Moment.from_seconds(1_798_761_600)
 const layout = Layout.new(epoch, time_bits: 41, worker_bits: 10, counter_bits: 12)
 const no_mark = "new"  // What the file holds while there's no mark.
 
-// A damaged file is refused, since to start afresh would repeat identifiers.
+// Do this once, on purpose, and never because a start was refused: the storage may only be missing.
+fn set_up() {
+  io.update("mark", saved => {
+    if saved is not none { fail SetUpError.already_set_up }
+    copy no_mark.bytes
+  })
+}
+
+// A missing or damaged file is refused, since to start afresh would repeat identifiers.
 fn saved_mark() -> Id<Reading>? {
-  text = io.read_text("mark") catch io.Error { reason: :missing, .. } { return none }
+  text = io.read_text("mark") catch io.Error { reason: :missing, .. } {
+    fail SetUpError.not_set_up
+  }
+
   if text == no_mark { return none }
   Id<Reading>.parse(text) else fail DamagedMark { text }
 }
@@ -110,15 +131,18 @@ fn label(edit sensor: ReservingGenerator<Reading>, now: Moment) -> Id<Reading> {
   }
 }
 
-// If saves can overlap, this has to take its turn too.
+// Unlike `save`, this replaces a greater mark. It never removes the file, which may be a link.
 fn shut_down(edit sensor: ReservingGenerator<Reading>) {
-  match sensor.close() {
-    some(mark) => io.save("mark", mark.text())  // Not `save`, which would keep a greater mark.
-    none => io.save("mark", no_mark)  // If "mark" is a link, removing it would lose later marks.
-  }
+  text = sensor.close()?.text() else no_mark
+  io.update("mark", saved => {
+    if saved is none { fail SetUpError.not_set_up }
+    copy text.bytes
+  })
 }
 
 fn main() {
+  if Env.args() is ["set-up"] { return set_up() }
+
   var sensor = start(worker: 7)
   first = label(edit sensor, Clock.now())        // This saves a mark.
   second = label(edit sensor, Clock.now() + 1s)  // This needn't.
@@ -132,6 +156,8 @@ fn main() {
   Console.print("{first} < {second} < {third} < {fourth}")
 }
 ```
+
+**Setting up.** Set a new sensor up once, by running it with the argument `set-up`, as in `stet run -- set-up`. It can't tell lost storage from a first start, so whenever it finds nothing saved, it refuses to start, save or shut down. A sensor that already has a mark needs no setting up, and trying is refused and leaves the mark alone. But **setting up a used sensor on empty storage can repeat identifiers.** Bring its storage back instead, or if that's gone for good, give it a worker number that has never been used.
 
 | Call | What it does |
 |-|-|
@@ -148,6 +174,7 @@ fn main() {
 
 **What you have to do**
 - **Confirm a mark only once it's safely saved,** and resume from the greatest saved mark.
+- **Don't take a missing mark for a first start.** Save that there's no mark when you set the worker up, and refuse to go on if you find nothing saved.
 - **Never replace a saved mark with a lower one,** except with a closing mark. Saves can finish out of order, so keep the greater of the two.
 - **If tasks share a worker, retry in a loop,** since another task may use up a mark before you try again.
 - **Look at a mark before you save it, if your clock can be wild.** A reading that's refused leaves no trace if you ignore its mark, but once that's saved, the worker resumes from it however far ahead it is. Don't compare it with the clock, which agrees with it. Compare `layout.time_of(mark)` with the time of your greatest saved mark. With the same span, a good mark is later by at most one tick plus the time since you got that one. Measure that time by `Clock.monotonic()`, or after a restart, allow the longest that the device can have been off. If the saved mark is a closing mark, count from when the worker issued it or asked for it, and allow a span more. If the mark is later than that, or has no time, read the clock again or check it against another source. It may only have been set right. A first mark, or the first after switching or changing the span, can only be checked against another source.
@@ -214,12 +241,12 @@ These hold for every layout and every clock reading. The rules that compare seve
 **Panics.** The package's code doesn't panic, and no call in the tables panics for any arguments. But a negative `max_lead` is the caller's mistake, and is stopped by its type, at run time if need be.
 
 ### Where the proofs stop
-- They can't see whether you keep to "What you have to do" and "A planned restart". Two workers with one number, a copied generator, a mark that's confirmed but not saved, a mark that's confirmed after a closing mark has replaced it, a closing mark that's saved after the next start, or a restart from an older identifier can all repeat identifiers.
+- They can't see whether you keep to "What you have to do" and "A planned restart". Two workers with one number, a copied generator, a mark that's confirmed but not saved, a mark that's confirmed after a closing mark has replaced it, a closing mark that's saved after the next start, a used sensor that's set up on empty storage, or a restart from an older identifier can all repeat identifiers.
 - They're made for sample marker types, which the code never looks at, and they assume the claims of Stet's standard library.
 
 ## What's only tested
 - **That mixing kinds doesn't compile.** test/misuse.sh adds the package to an empty project, and tries passing, storing, comparing, resuming, confirming, closing and issuing with the wrong kind. It also tries to change each field of an identifier, a generator and a layout, and to reach the plain generator inside a reserving one. You can still change a kind on purpose, by way of `from_bits`, `parse` or `pack`.
-- **The two examples above,** which test/readme.sh takes from this file and runs with a fake clock. The sensor's is also run through planned restarts, crashes and disk failures, and with its mark behind a link, through generated lives (test/lives.sh) and updates on a real disk (test/folders.sh).
+- **The two examples above,** which test/readme.sh takes from this file and runs with a fake clock. The sensor's is also run through planned restarts, crashes and disk failures, and with its mark behind a link, through generated lives (test/lives.sh), and through setting up, updates and lost storage on a real disk (test/folders.sh).
 - **What reserving costs,** and how many saves it makes.
 - The JSON or bytes around an identifier's text, the defaults of `tick_length` and `max_lead`, and the wording of failures.
 

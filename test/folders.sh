@@ -4,6 +4,9 @@
 set -eu
 . test/support/user_project.sh
 
+example 2 > src/main.stet
+stet build --dev src/main.stet -o as_printed
+
 example 2 | sed '/^fn main/,/^}/d' > src/main.stet
 cat >> src/main.stet <<'END'
 
@@ -19,11 +22,18 @@ fn main() {
 END
 stet build --dev src/main.stet -o sensor
 
-new_device() {
+set_up() { (cd v1 && ../as_printed set-up); }
+
+empty_device() {
   rm -rf state v1 v2
   mkdir state v1 v2
   ln -s ../state/mark v1/mark
   ln -s ../state/mark v2/mark
+}
+
+new_device() {
+  empty_device
+  set_up
 }
 
 # run FOLDER FIRST_SECOND LAST_SECOND crash|shut-down
@@ -74,6 +84,24 @@ mkdir state
 start_is_refused
 rm -r state
 mv unmounted state
+run v1 5 5 crash
+last_label_is 0000DR2140W00
+
+case="Setting up"
+empty_device
+if (cd v1 && ../as_printed) 2> errors; then report "README.md's main ran without it"; fi
+start_is_refused
+set_up
+run_unused v1 crash
+run v1 5 5 crash
+last_label_is 000000KH00W00
+if set_up 2> errors; then report "it was set up twice"; fi
+run v1 5 5 crash
+last_label_is 0000DR2140W00
+
+case="A mark from before sensors were set up"
+empty_device
+printf 0000DR2100ZZZ > state/mark
 run v1 5 5 crash
 last_label_is 0000DR2140W00
 

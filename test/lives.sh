@@ -16,7 +16,14 @@ with Fs, Disk, FileInfo, FileControl = FakeDisk.new()
 type HalfHours = Int where 0 <= it <= 6
 
 type Attempt = start | reading(HalfHours) | shut_down
-type Step = reading(HalfHours) | crash | planned_restart | update | without_storage(Attempt)
+type Step =
+  | reading(HalfHours)
+  | crash
+  | planned_restart
+  | update
+  | without_storage(Attempt)
+  | set_up_again
+
 type Life = List<Step> where it.size <= 24
 
 type Device {
@@ -37,6 +44,7 @@ fn install() {
 fn new_device() -> Device {
   io.make_folders("/state")
   install()
+  set_up()
   Device { sensor: start(7), unbroken: Generator.new(layout, 7) }
 }
 
@@ -57,12 +65,16 @@ fn Device.try_without_storage(edit self, attempt: Attempt) {
   io.rename("/state", "/unmounted")
   io.make_folders("/state")
   match attempt {
-    :start => expect start(7) fails
+    :start => expect start(7) fails :not_set_up
     :reading(time) => {
       now = epoch + time * 30m
-      if @sensor.next(now) succeeds { @read(now) } else { expect label(edit @sensor, now) fails }
+      if @sensor.next(now) succeeds {
+        @read(now)
+      } else {
+        expect label(edit @sensor, now) fails :not_set_up
+      }
     }
-    :shut_down => expect shut_down(edit @sensor) fails
+    :shut_down => expect shut_down(edit @sensor) fails :not_set_up
   }
 
   expect io.list_names("/state").is_empty()
@@ -81,6 +93,7 @@ fn Device.live(edit self, step: Step) {
       @sensor = start(7)
     }
     :without_storage(attempt) => @try_without_storage(attempt)
+    :set_up_again => expect set_up() fails :already_set_up
   }
 }
 

@@ -28,11 +28,12 @@ example 2 > src/main.stet
 cat > src/main.tests <<'END'
 import clock { FakeClock }
 import sim
-import system { FakeDisk, FakeLog, FakeStdout }
+import system { FakeDisk, FakeEnv, FakeLog, FakeStdout }
 
-with Fs, Disk, FileInfo, FileControl = FakeDisk.new()
+with Fs, Disk, FileInfo, FileControl = FakeDisk.new(), Env = FakeEnv.new()
 
 test "README.md's sensor skips its reservation after a crash, but not after a planned restart" {
+  set_up()
   var stdout = FakeStdout.new()
   var clock = FakeClock { ms: 1_803_891_600_000, frozen: true }  // 2027-03-01 09:00
   code = with Clock = edit clock, Console = edit stdout, Log = FakeLog.new() { main() }
@@ -44,14 +45,17 @@ test "README.md's sensor skips its reservation after a crash, but not after a pl
 }
 
 test "it doesn't start afresh from a damaged mark, or save a lower one" {
+  set_up()
   save(Id.from_bits(99))
   save(Id.from_bits(98))
   expect saved_mark() == Id<Reading>.from_bits(99)
   io.save("mark", "")
+  expect set_up() fails :already_set_up
   expect start(7) fails DamagedMark { .. }
 }
 
 test "a new sensor that's shut down unused drops its saved mark" {
+  set_up()
   var sensor = start(7)
   save(sensor.mark_to_save(epoch))
   shut_down(edit sensor)
@@ -65,6 +69,7 @@ fn Labels.add(edit self, id: Id<Reading>) { @ids.push(id) }
 fn Labels.all(self) -> List<Id<Reading>> { @ids }
 
 test "it never goes back, through shutdowns, crashes, disk failures and power cuts" with Sent = Labels {} {
+  set_up()
   is_planned = each(false, true)
   for hours in [[5, 5, 7], [6, 1, 9]] {
     simulate(() => sim.with_crashes(() => {
