@@ -62,6 +62,46 @@ test "a new sensor that's shut down unused drops its saved mark" {
   expect saved_mark() is none
 }
 
+// README.md's way: a mark is confirmed once it's safely saved.
+fn hear_of_save(edit sensor: ReservingGenerator<Reading>, mark: Id<Reading>) {
+  sensor.confirm(mark)
+}
+
+test "news of a save that comes after a planned restart repeats nothing" {
+  set_up()
+  var sensor = start(7)
+  var last = label(edit sensor, epoch + 5s)
+  mark = sensor.mark_to_save(epoch + 6s)
+  expect mark.text() == "0000DR5Y00ZZZ"
+  save(mark)
+  shut_down(edit sensor)
+  sensor = start(7)
+  hear_of_save(edit sensor, mark)
+  for second in 7..=3606 {
+    last = label(edit sensor, epoch + second * 1s)
+    expect layout.time_of(last) == epoch + second * 1s
+  }
+
+  sensor = start(7)
+  for second in 7..=3606 {
+    id = label(edit sensor, epoch + second * 1s)
+    expect last < id
+    last = id
+  }
+}
+
+test "news in good time spares the next hour's readings a save" {
+  set_up()
+  var sensor = start(7)
+  _ = label(edit sensor, epoch + 5s)
+  mark = sensor.mark_to_save(epoch + 1800s)
+  save(mark)
+  hear_of_save(edit sensor, mark)
+  changes = Disk.changes_tried
+  for second in 1801..=5400 { _ = label(edit sensor, epoch + second * 1s) }
+  expect Disk.changes_tried == changes
+}
+
 // The labels that others have seen, which outlast a crash.
 shared port Sent = Labels { add, all }
 type Labels { ids: List<Id<Reading>> = [] }
