@@ -14,11 +14,11 @@ A worker has one generator for each kind, and these hold within a kind.
 5. A value that's too wide for its field is refused, and a refusal changes nothing.
 6. An identifier's text reads back as that identifier, and texts sort as their identifiers do.
 7. An order's identifier can't be passed as a customer's.
-8. A reserving worker never issues above its confirmed mark. So wherever it crashes, and whatever its clock does, resuming from its greatest saved mark never repeats an identifier or goes back. That includes a closing mark that has replaced the saved ones.
-9. Once the mark that a refusal gave is confirmed, issuing at the same clock reading succeeds, unless the worker has been closed since.
+8. A reserving worker never issues above its confirmed mark. So wherever it crashes, and whatever its clock does, it never repeats an identifier or goes back, provided that its user resumes from the greatest saved mark, and never confirms one above it. A closing mark may replace the saved marks at any time before the next start, or never. Once it has, they no longer count as saved. Nothing else may lower or lose a saved mark, and the generator mustn't be copied.
+9. Once the mark that a refusal gave is confirmed, issuing at the same clock reading succeeds, if nothing was issued in between and the worker wasn't closed.
 10. A reserving worker's refusals change nothing, and its confirmed mark never falls.
 11. Closing a reserving worker is never refused. Its closing mark is the last identifier that it issued, or else the one that it resumed from, or else none. It issues nothing afterward.
-12. README.md's sensor, used as README.md says, never repeats an identifier or goes back.
+12. README.md's sensor, used as README.md says, never repeats an identifier or goes back, however late it hears of a save. Setting up a used sensor on empty storage isn't such a use.
 13. No shutdown changes where the sensor's marks are kept.
 14. A sensor that finds nothing saved is refused, and saves nothing. Setting up never discards a mark.
 

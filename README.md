@@ -74,6 +74,7 @@ A `ReservingGenerator` issues the same identifiers as a `Generator`, and you sav
 ```stet
 import io
 import local/tickid { Id, Layout, ReservingGenerator }
+import tasks
 
 type Reading {}
 data DamagedMark { text: Text }
@@ -110,10 +111,9 @@ fn saved_mark() -> Id<Reading>? {
   Id<Reading>.parse(text) else fail DamagedMark { text }
 }
 
-// io.save is atomic and durable. If saves can overlap, they have to take turns here.
+// io.update is atomic and durable, and makes saves that overlap take turns.
 fn save(mark: Id<Reading>) {
-  greatest = max(mark, saved_mark() else mark)
-  io.save("mark", greatest.text())
+  io.update("mark", _ => max(mark, saved_mark() else mark).text().into_bytes())
 }
 
 fn start(worker: Int) -> ReservingGenerator<Reading> {
@@ -131,6 +131,14 @@ fn label(edit sensor: ReservingGenerator<Reading>, now: Moment) -> Id<Reading> {
   }
 }
 
+// Handles the news of a background save. It confirms the mark that's saved now, and not the one
+// that the news is about, which a closing mark may have replaced.
+fn confirm_saved(edit sensor: ReservingGenerator<Reading>) {
+  mark = saved_mark() else return
+  save(mark)  // The save that we've just read may have failed, or may not be durable yet.
+  sensor.confirm(mark)
+}
+
 // Unlike `save`, this replaces a greater mark. It never removes the file, which may be a link.
 fn shut_down(edit sensor: ReservingGenerator<Reading>) {
   text = sensor.close()?.text() else no_mark
@@ -144,8 +152,12 @@ fn main() {
   if Env.args() is ["set-up"] { return set_up() }
 
   var sensor = start(worker: 7)
-  first = label(edit sensor, Clock.now())        // This saves a mark.
-  second = label(edit sensor, Clock.now() + 1s)  // This needn't.
+  first = label(edit sensor, Clock.now())  // This saves a mark.
+
+  // This needn't, and meanwhile another task saves the next mark in the background.
+  mark = sensor.mark_to_save(Clock.now() + 1s)
+  (second, _) = tasks.all(() => label(edit sensor, Clock.now() + 1s), () => save(mark))
+  confirm_saved(edit sensor)
 
   shut_down(edit sensor)  // The sensor is restarted on purpose.
   sensor = start(worker: 7)
@@ -158,6 +170,8 @@ fn main() {
 ```
 
 **Setting up.** Set a new sensor up once, by running it with the argument `set-up`, as in `stet run -- set-up`. It can't tell lost storage from a first start, so whenever it finds nothing saved, it refuses to start, save or shut down. A sensor that already has a mark needs no setting up, and trying is refused and leaves the mark alone. But **setting up a used sensor on empty storage can repeat identifiers.** Bring its storage back instead, or if that's gone for good, give it a worker number that has never been used.
+
+**Saving in the background.** Ask for a mark early, and have another task `save` it. When you hear that it has finished, by a queue, a callback or any other way, call `confirm_saved` on the sensor that's running then. That's safe however late the news comes, even after a planned restart, since it goes by what's saved now. It doesn't rewrite the mark, but it does wait for a sync, and for any save that's under way.
 
 | Call | What it does |
 |-|-|
@@ -173,7 +187,7 @@ fn main() {
 **The mark to save** has a full counter. Its tick is the latest of the next identifier's, the confirmed mark's, and the one that holds `now` plus the span (or the layout's last, if that's earlier).
 
 **What you have to do**
-- **Confirm a mark only once it's safely saved,** and resume from the greatest saved mark.
+- **Confirm a mark only if it's safely saved now,** and not just because it once was. Resume from the greatest saved mark.
 - **Don't take a missing mark for a first start.** Save that there's no mark when you set the worker up, and refuse to go on if you find nothing saved.
 - **Never replace a saved mark with a lower one,** except with a closing mark. Saves can finish out of order, so keep the greater of the two.
 - **If tasks share a worker, retry in a loop,** since another task may use up a mark before you try again.
@@ -197,7 +211,7 @@ If the power goes before step 2 is done, the worker resumes from the old mark, a
 - **Close the worker that you issue from, and not a copy.** The original would still be open.
 - **Finish step 2, or give it up for good, before step 3.** A closing mark that's saved late could replace the restarted worker's mark, and a crash would then repeat identifiers.
 - **Let background saves finish before step 2.** A greater mark that's saved afterward is safe, but costs what a crash does.
-- **After step 3, confirm no mark that was saved before step 2,** even if you only hear of its save then. The closing mark has replaced it, but `confirm` can't tell, and a crash could then repeat identifiers.
+- **Handle the news of a background save as `confirm_saved` does.** The closing mark replaces every mark that was saved before step 2, but `confirm` can't tell, so confirming one after step 3 lets a crash repeat identifiers. If tasks share the worker, no restart may come between reading the saved mark and confirming it.
 
 ## What's proved
 These hold for every layout and every clock reading. The rules that compare several calls are in proved.stet. "Issuing" and "Refusals" are about a `Generator`.
@@ -246,7 +260,7 @@ These hold for every layout and every clock reading. The rules that compare seve
 
 ## What's only tested
 - **That mixing kinds doesn't compile.** test/misuse.sh adds the package to an empty project, and tries passing, storing, comparing, resuming, confirming, closing and issuing with the wrong kind. It also tries to change each field of an identifier, a generator and a layout, and to reach the plain generator inside a reserving one. You can still change a kind on purpose, by way of `from_bits`, `parse` or `pack`.
-- **The two examples above,** which test/readme.sh takes from this file and runs with a fake clock. The sensor's is also run through planned restarts, crashes and disk failures, and with its mark behind a link, through generated lives (test/lives.sh), and through setting up, updates and lost storage on a real disk (test/folders.sh).
+- **The two examples above,** which test/readme.sh takes from this file and runs with a fake clock. The sensor's is also run through planned restarts, crashes and disk failures, and with its mark behind a link, through generated lives with background saves, late news and power cuts (test/lives.sh), and through setting up, updates and lost storage on a real disk (test/folders.sh).
 - **What reserving costs,** and how many saves it makes.
 - The JSON or bytes around an identifier's text, the defaults of `tick_length` and `max_lead`, and the wording of failures.
 

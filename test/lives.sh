@@ -29,7 +29,7 @@ type Step =
   | set_up_again
   | ask(HalfHours)
   | finish_save(which: u8, fails_after: Changes?)
-  | hear_news(which: u8)
+  | hear_news
   | power_cut(seed: u8)
 
 type Life = List<Step> where it.size <= 24
@@ -37,8 +37,7 @@ type Life = List<Step> where it.size <= 24
 type Device {
   sensor: ReservingGenerator<Reading>,
   last_label: Id<Reading>? = none,
-  saving: List<Id<Reading>> = [],  // Saves and their news outlast any restart.
-  news: List<Id<Reading>> = [],
+  saving: List<Id<Reading>> = [],  // These can outlast any restart.
 
   // A worker that never stops, which the sensor has to match until a crash makes it skip ahead.
   unbroken: Generator<Reading>?,
@@ -97,19 +96,8 @@ fn Device.finish_save(edit self, which: u8, fails_after: Changes?) {
   if @saving.is_empty() { return }
   mark = @saving.remove(Int(which) % @saving.size)
   if fails_after is some(changes) { Disk.failing_changes = [changes] }
-  {
-    save(mark)
-    @news.push(mark)
-  } catch io.Error(_) {
-    expect fails_after is not none
-  }
-
+  save(mark) catch io.Error(_) { expect fails_after is not none }
   Disk.failing_changes = []
-}
-
-// README.md's way: a mark is confirmed once it's safely saved.
-fn hear_of_save(edit sensor: ReservingGenerator<Reading>, mark: Id<Reading>) {
-  sensor.confirm(mark)
 }
 
 fn Device.live(edit self, step: Step) {
@@ -125,9 +113,7 @@ fn Device.live(edit self, step: Step) {
     :set_up_again => expect set_up() fails :already_set_up
     :ask(time) => @saving.push(@sensor.mark_to_save(epoch + time * 30m))
     :finish_save(which, fails_after) => @finish_save(which, fails_after)
-    :hear_news(which) => if not @news.is_empty() {
-      hear_of_save(edit @sensor, @news.remove(Int(which) % @news.size))
-    }
+    :hear_news => confirm_saved(edit @sensor)
     :power_cut(seed) => {
       Disk.restart(seed)
       @crash()
@@ -159,7 +145,7 @@ test "the sensor keeps its marks in one place, and its labels always increase" (
 // A drawn life seldom has all of these, in an order that matters.
 test "news is safe among a planned restart and another save, which may fail at any point" {
   var life: List<Step> = [:reading(0), :ask(1), :finish_save(0, none), :ask(each(0, 3))]
-  var rest: List<Step> = [:planned_restart, :finish_save(0, each(0..8)), :hear_news(0)]
+  var rest: List<Step> = [:planned_restart, :finish_save(0, each(0..8)), :hear_news]
   while not rest.is_empty() { life.push(rest.remove(each(0..rest.size))) }
   live_through(life)
 }
@@ -167,8 +153,7 @@ test "news is safe among a planned restart and another save, which may fail at a
 test "a background save can overlap a reading, news, a planned restart and another save" {
   var device = new_device()
   device.read(epoch)
-  early = device.sensor.mark_to_save(epoch + 10m)
-  save(early)
+  save(device.sensor.mark_to_save(epoch + 10m))
   marks = [20m, 30m].map(time => device.sensor.mark_to_save(epoch + time))
   is_restarted = each(false, true)
   simulate(only: [], () => tasks.all(
@@ -176,7 +161,7 @@ test "a background save can overlap a reading, news, a planned restart and anoth
       if is_restarted {
         shut_down(edit device.sensor)
         device.sensor = start(7)
-        hear_of_save(edit device.sensor, early)
+        confirm_saved(edit device.sensor)
       }
 
       device.read(epoch + 2h)

@@ -62,11 +62,6 @@ test "a new sensor that's shut down unused drops its saved mark" {
   expect saved_mark() is none
 }
 
-// README.md's way: a mark is confirmed once it's safely saved.
-fn hear_of_save(edit sensor: ReservingGenerator<Reading>, mark: Id<Reading>) {
-  sensor.confirm(mark)
-}
-
 test "news of a save that comes after a planned restart repeats nothing" {
   set_up()
   var sensor = start(7)
@@ -75,8 +70,9 @@ test "news of a save that comes after a planned restart repeats nothing" {
   expect mark.text() == "0000DR5Y00ZZZ"
   save(mark)
   shut_down(edit sensor)
+  if each(false, true) { confirm_saved(edit sensor) }  // Nor does news spoil the closing mark.
   sensor = start(7)
-  hear_of_save(edit sensor, mark)
+  confirm_saved(edit sensor)
   for second in 7..=3606 {
     last = label(edit sensor, epoch + second * 1s)
     expect layout.time_of(last) == epoch + second * 1s
@@ -96,7 +92,7 @@ test "news in good time spares the next hour's readings a save" {
   _ = label(edit sensor, epoch + 5s)
   mark = sensor.mark_to_save(epoch + 1800s)
   save(mark)
-  hear_of_save(edit sensor, mark)
+  confirm_saved(edit sensor)
   changes = Disk.changes_tried
   for second in 1801..=5400 { _ = label(edit sensor, epoch + second * 1s) }
   expect Disk.changes_tried == changes
