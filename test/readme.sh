@@ -98,6 +98,39 @@ test "news in good time spares the next hour's readings a save" {
   expect Disk.changes_tried == changes
 }
 
+// README.md's check, after a crash.
+fn is_wild(mark: Id<Reading>, saved: Id<Reading>, longest_off: Duration) -> Bool {
+  time = layout.time_of(mark) else return true
+  saved_time = layout.time_of(saved) else return true
+  time - saved_time > longest_off + layout.tick_length
+}
+
+// Labels each second up to a stop, and returns the saved mark and the sensor that starts next.
+fn stop_after(seconds: Int, is_planned: Bool) -> (Id<Reading>, ReservingGenerator<Reading>) {
+  set_up()
+  var sensor = start(7)
+  for second in 0..=seconds { _ = label(edit sensor, epoch + second * 1s) }
+  if is_planned { shut_down(edit sensor) }
+  (saved_mark() else panic("it has labelled"), start(7))
+}
+
+test "a good mark passes the check after a crash at 30m" {
+  (saved, sensor) = stop_after(1800, is_planned: false)
+  mark = sensor.mark_to_save(epoch + 30m + 10s)
+  expect saved.text() == "0000DQEG00ZZZ" and mark.text() == "0000MMCT00ZZZ"
+  expect not is_wild(mark, saved, 5m)
+}
+
+test "wherever the sensor stops, a good mark passes the check, and a wild one doesn't" {
+  minutes = each(1..=60)
+  (saved, sensor) = stop_after(minutes * 60, is_planned: each(false, true))
+  for off in [10s, 5m] {
+    now = epoch + minutes * 1m + off
+    expect not is_wild(sensor.mark_to_save(now), saved, 5m)
+    for days in [1, 3653] { expect is_wild(sensor.mark_to_save(now + days * 24h), saved, 5m) }
+  }
+}
+
 // The labels that others have seen, which outlast a crash.
 shared port Sent = Labels { add, all }
 type Labels { ids: List<Id<Reading>> = [] }
