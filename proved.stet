@@ -430,6 +430,44 @@ pub proof fn a_steady_clock_is_never_called_wild_after_closing(
   }
 }
 
+// README.md's check for a wild mark, after a crash.
+pub fn is_wild<Kind>(
+  layout: Layout,
+  mark: Id<Kind>,
+  saved: Id<Kind>,
+  longest_gap: Duration,
+) -> Bool {
+  time = layout.time_of(mark) else return true
+  saved_time = layout.time_of(saved) else return true
+  time - saved_time > longest_gap + layout.tick_length
+}
+
+// All that this knows of the saved mark is that it covers the last label. So it may be a closing
+// mark, a plain worker's last identifier, or a mark that was asked for at any time, with any span.
+pub proof fn a_steady_clock_is_never_called_wild_after_a_restart(
+  before: Generator<Order>,
+  labelled_at: Moment,
+  saved: Id<Order>,
+  after: ReservingGenerator<Order>,
+  now: Moment,
+  longest_gap: Duration,
+) {
+  spec layout = before.layout
+
+  require after.plain.layout == layout
+  require longest_gap >= 0s, now - labelled_at <= longest_gap
+
+  claim if before.next(labelled_at) returns issued
+      and issued.0 <= saved
+      and (if after.confirmed is some(confirmed) { confirmed <= saved })
+      and (if after.plain.last is some(last) { layout.number(last) <= saved.bits })
+      and after.mark_to_save(now) returns mark
+      and layout.time_of(saved) is not none
+      and layout.time_of(mark) is not none {
+    not is_wild(layout, mark, saved, longest_gap)
+  }
+}
+
 // A module's `must not panic` lets a call demand more of its caller, by a `require` or a narrower
 // type, and the caller would then panic. So this makes each call with any arguments at all.
 pub fn no_call_panics(
