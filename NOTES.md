@@ -21,6 +21,7 @@ A worker has one generator for each kind, and these hold within a kind.
 12. README.md's sensor, used as README.md says, never repeats an identifier or goes back, however late it hears of a save. Setting up a used sensor on empty storage isn't such a use.
 13. No shutdown changes where the sensor's marks are kept.
 14. A sensor that finds nothing saved is refused, and saves nothing. Setting up never discards a mark.
+15. README.md's check for a wild mark passes a mark from a clock that kept time, wherever the worker crashed or was shut down.
 
 ## Other rules
 - Ticks are counted from the layout's epoch, and not from 1970, so an epoch needn't be a whole number of ticks.

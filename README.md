@@ -191,7 +191,7 @@ fn main() {
 - **Don't take a missing mark for a first start.** Save that there's no mark when you set the worker up, and refuse to go on if you find nothing saved.
 - **Never replace a saved mark with a lower one,** except with a closing mark. Saves can finish out of order, so keep the greater of the two.
 - **If tasks share a worker, retry in a loop,** since another task may use up a mark before you try again.
-- **Look at a mark before you save it, if your clock can be wild.** A reading that's refused leaves no trace if you ignore its mark, but once that's saved, the worker resumes from it however far ahead it is. Don't compare it with the clock, which agrees with it. Compare `layout.time_of(mark)` with the time of your greatest saved mark. With the same span, a good mark is later by at most one tick plus the time since you got that one. Measure that time by `Clock.monotonic()`, or after a restart, allow the longest that the device can have been off. If the saved mark is a closing mark, count from when the worker issued it or asked for it, and allow a span more. If the mark is later than that, or has no time, read the clock again or check it against another source. It may only have been set right. A first mark, or the first after switching or changing the span, can only be checked against another source.
+- **Look at a mark before you save it, if your clock can be wild.** A reading that's refused leaves no trace if you ignore its mark, but once that's saved, the worker resumes from it however far ahead it is. See "Checking for a wild mark".
 
 **What it costs**
 - **After a crash, embedded times can be a span ahead,** plus a tick, until the clock catches up. The worker can't tell how much of its reservation it used, so it skips all of it. Further crashes don't add another span, though each can add a tick.
@@ -212,6 +212,30 @@ If the power goes before step 2 is done, the worker resumes from the old mark, a
 - **Finish step 2, or give it up for good, before step 3.** A closing mark that's saved late could replace the restarted worker's mark, and a crash would then repeat identifiers.
 - **Let background saves finish before step 2.** A greater mark that's saved afterward is safe, but costs what a crash does.
 - **Handle the news of a background save as `confirm_saved` does.** The closing mark replaces every mark that was saved before step 2, but `confirm` can't tell, so confirming one after step 3 lets a crash repeat identifiers. If tasks share the worker, no restart may come between reading the saved mark and confirming it.
+
+### Checking for a wild mark
+Don't compare a new mark with the clock, which agrees with it. Compare it with the mark that's saved now, by copying this. `longest_gap` is the longest that the worker ever goes without a label, on or off.
+
+```stet
+pub fn is_wild<Kind>(
+  id_layout: Layout,
+  mark: Id<Kind>,
+  saved: Id<Kind>,
+  span: Duration,
+  longest_gap: Duration,
+) -> Bool {
+  time = id_layout.time_of(mark) else return true
+  saved_time = id_layout.time_of(saved) else return true
+  time - saved_time > longest_gap + span + id_layout.tick_length
+}
+```
+
+The sensor doesn't use it. If it never goes over 5 minutes without a label, it could begin the `catch` in `label` with `if saved_mark() is some(saved) and is_wild(layout, mark, saved, sensor.span, 5m) { … }`, and fail there.
+
+- **A mark from a clock that kept time passes,** while the worker runs, after a crash at any point, after a planned restart, and after switching or changing the span.
+- **It can miss a jump of up to the span plus `longest_gap` plus two ticks,** which for that sensor is 1h 5m and 2ms. That's because it passes readings until `longest_gap` and two ticks after the saved mark's time, which can be a span ahead. If that mark is further ahead, as after borrowing or a jump that was missed, it can miss that much more. Within a span of the layout's end, it can miss up to a span more.
+- **If a mark is called wild, read the clock again or check it against another source.** It may only have been set right, or the gap may have been longer than you allowed. A first mark can only be checked against another source.
+- **You can be stricter if the worker has kept running since it asked for the saved mark.** A good mark's time is then later by at most one tick plus the time since, by `Clock.monotonic()`.
 
 ## What's proved
 These hold for every layout and every clock reading. The rules that compare several calls are in proved.stet. "Issuing" and "Refusals" are about a `Generator`.
@@ -235,7 +259,8 @@ These hold for every layout and every clock reading. The rules that compare seve
 - A refusal leaves it as it was. No method that updates it in place lowers its confirmed mark, or moves the worker past that mark.
 - The mark to save is the one that's described above. It's above all that the worker has issued or resumed from, and no lower than the confirmed mark. Asking is refused exactly as a plain worker with no `max_lead` would be.
 - `new` and `resume` refuse what a plain worker's do, and otherwise just a negative span. `confirm` refuses what `resume` does, and otherwise keeps the greater mark and changes nothing else.
-- The comparison for spotting a wild mark passes any mark from a clock that has kept time or stepped back, if both marks have a time. That includes the first mark after a planned restart. That it catches a wild one is only tested.
+- `is_wild` passes any mark whose reading is at most `longest_gap` after the last label's, if both marks have a time, and the worker has issued, confirmed and resumed from nothing above the saved mark. It passes no reading that's `longest_gap` and two ticks or more after the saved mark's time, or a span later than that if the new mark is in the layout's last tick.
+- The stricter comparison passes any mark from a clock that has kept time or stepped back, if both marks have a time. That it catches a wild one is only tested.
 
 **Planned restarts**
 - `close` is never refused, and changes nothing but `is_closed`. It returns the last identifier that the worker issued, or else the one that it resumed from, or else none.
@@ -260,7 +285,7 @@ These hold for every layout and every clock reading. The rules that compare seve
 
 ## What's only tested
 - **That mixing kinds doesn't compile.** test/misuse.sh adds the package to an empty project, and tries passing, storing, comparing, resuming, confirming, closing and issuing with the wrong kind. It also tries to change each field of an identifier, a generator and a layout, and to reach the plain generator inside a reserving one. You can still change a kind on purpose, by way of `from_bits`, `parse` or `pack`.
-- **The two examples above,** which test/readme.sh takes from this file and runs with a fake clock. The sensor's is also run through planned restarts, crashes and disk failures, and with its mark behind a link, through generated lives with background saves, late news and power cuts (test/lives.sh), and through setting up, updates and lost storage on a real disk (test/folders.sh).
+- **The two programs above,** which test/readme.sh takes from this file and runs with a fake clock. The sensor's is also run through planned restarts, crashes and disk failures, and with its mark behind a link, through generated lives with background saves, late news and power cuts (test/lives.sh), and through setting up, updates and lost storage on a real disk (test/folders.sh).
 - **What reserving costs,** and how many saves it makes.
 - The JSON or bytes around an identifier's text, the defaults of `tick_length` and `max_lead`, and the wording of failures.
 

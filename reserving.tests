@@ -208,7 +208,7 @@ test "a refusal says what's wrong" {
   expect "{same_refusal<Reading>(refusal)}" == "{refusal}"
 }
 
-test "README.md's comparison tells a wild clock's mark from a good one" {
+test "README.md's stricter comparison tells a wild clock's mark from a good one" {
   sensor = running_sensor()
   saved_time = small.time_of(own(15, 3)) else panic("it's the layout's")
 

@@ -23,7 +23,11 @@ END
 
 stet test
 
-example 2 > src/main.stet
+# The check for a wild mark has to be the one that's proved.
+example 3 > check
+sed -n '/^pub fn is_wild/,/^}/p' "$package/proved.stet" | diff - check
+
+example 2 | cat - check > src/main.stet
 
 cat > src/main.tests <<'END'
 import clock { FakeClock }
@@ -98,13 +102,6 @@ test "news in good time spares the next hour's readings a save" {
   expect Disk.changes_tried == changes
 }
 
-// README.md's check, after a crash.
-fn is_wild(mark: Id<Reading>, saved: Id<Reading>, longest_off: Duration) -> Bool {
-  time = layout.time_of(mark) else return true
-  saved_time = layout.time_of(saved) else return true
-  time - saved_time > longest_off + layout.tick_length
-}
-
 // Labels each second up to a stop, and returns the saved mark and the sensor that starts next.
 fn stop_after(seconds: Int, is_planned: Bool) -> (Id<Reading>, ReservingGenerator<Reading>) {
   set_up()
@@ -118,7 +115,7 @@ test "a good mark passes the check after a crash at 30m" {
   (saved, sensor) = stop_after(1800, is_planned: false)
   mark = sensor.mark_to_save(epoch + 30m + 10s)
   expect saved.text() == "0000DQEG00ZZZ" and mark.text() == "0000MMCT00ZZZ"
-  expect not is_wild(mark, saved, 5m)
+  expect not is_wild(layout, mark, saved, sensor.span, 5m)
 }
 
 test "wherever the sensor stops, a good mark passes the check, and a wild one doesn't" {
@@ -126,9 +123,18 @@ test "wherever the sensor stops, a good mark passes the check, and a wild one do
   (saved, sensor) = stop_after(minutes * 60, is_planned: each(false, true))
   for off in [10s, 5m] {
     now = epoch + minutes * 1m + off
-    expect not is_wild(sensor.mark_to_save(now), saved, 5m)
-    for days in [1, 3653] { expect is_wild(sensor.mark_to_save(now + days * 24h), saved, 5m) }
+    for days in [0, 1, 3653] {
+      mark = sensor.mark_to_save(now + days * 24h)
+      expect is_wild(layout, mark, saved, sensor.span, 5m) == (days > 0)
+    }
   }
+}
+
+test "the largest jump that the check misses is the one that README.md gives" {
+  (saved, sensor) = stop_after(0, is_planned: false)
+  limit = epoch + 1h + 5m + 2ms
+  expect not is_wild(layout, sensor.mark_to_save(limit - 1us), saved, sensor.span, 5m)
+  expect is_wild(layout, sensor.mark_to_save(limit), saved, sensor.span, 5m)
 }
 
 // The labels that others have seen, which outlast a crash.
