@@ -106,3 +106,31 @@ test "a program can handle each of a plain worker's refusals by name" {
   expect resume_and_issue(Id.from_bits(42), epoch + 48h) == "can't issue"
   expect resume_and_issue(Id.from_bits(42), epoch) == "issued"
 }
+
+const usual_layout = Layout.new(epoch, time_bits: 41, worker_bits: 10, counter_bits: 12)
+const century = 36_525 * 24h
+
+fn sensor_that_has_labelled() -> ReservingGenerator<Reading> {
+  var sensor = ReservingGenerator<Reading>.new(usual_layout, worker: 7, span: 1h)
+  sensor.confirm(sensor.mark_to_save(epoch + 5s))
+  _ = sensor.issue(epoch + 5s)
+  sensor
+}
+
+test "a closed worker says that it's closed, and only an open one is out of time" {
+  var sensor = sensor_that_has_labelled()
+  expect sensor.issue(epoch + century) fails :out_of_time
+
+  _ = sensor.close()
+  before = sensor
+  expect sensor.issue(epoch + each(7s, -1s, century)) fails refusal
+    and "{refusal}" == "the worker is closed"
+  expect sensor == before
+}
+
+test "another worker's mark isn't called the last identifier" {
+  var sensor = sensor_that_has_labelled()
+  mark = ReservingGenerator<Reading>.new(usual_layout, worker: 8, span: 1h).mark_to_save(epoch)
+  expect sensor.confirm(mark) fails problem
+    and "{problem}" == "the identifier or mark belongs to worker 8"
+}
