@@ -152,9 +152,8 @@ pub fn ReservingGenerator.next(self, now: Moment) -> (Id<Kind>, ReservingGenerat
       and not result.1.is_closed
   }
 
-  claim if @is_closed {
-    fails :out_of_time
-  } else if fails refusal {
+  // Whatever reason it gives is true.
+  claim if fails refusal {
     match refusal {
       :before_epoch => @plain.next(now) fails :before_epoch
       :out_of_time => @plain.next(now) fails :out_of_time

@@ -208,6 +208,20 @@ test "a refusal says what's wrong" {
   expect "{same_refusal<Reading>(refusal)}" == "{refusal}"
 }
 
+// `resume` and `confirm` share their failures, and `resume` takes a mark too.
+test "the reason for refusing an identifier is as true of a mark" (bits: u16) {
+  var sensor = new_sensor()
+  sensor.confirm(Id.from_bits(bits)) catch problem {
+    fault = if bits >= 4096 {
+      "has more bits than the layout"
+    } else {
+      "belongs to worker {bits / 4 % 4}"
+    }
+
+    expect "{problem}" == "the identifier or mark {fault}"
+  }
+}
+
 test "README.md's stricter comparison tells a wild clock's mark from a good one" {
   sensor = running_sensor()
   saved_time = small.time_of(own(15, 3)) else panic("it's the layout's")
