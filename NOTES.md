@@ -1,8 +1,7 @@
 # Notes
 
 ## Open questions
-- **May a worker issue again after it's told of a shutdown?** The ticket doesn't say. Here it never does, whatever is confirmed afterward, and to carry on you resume from its closing mark. That mark replaces the saved one, so anything issued after it would be repeated on resuming, against rule 8. So rule 9 ends when a worker is closed, even for a mark that it asked for before.
-- **Should a closed worker have a refusal of its own?** It's refused with `:out_of_time`, whose text blames the layout's time field, and `is_closed` tells the two apart. A `:closed` case would be clearer, but programs that handle each refusal by name would stop compiling, even those that never close a worker.
+None.
 
 ## Rules that must always hold
 A worker has one generator for each kind, and these hold within a kind.
@@ -17,7 +16,7 @@ A worker has one generator for each kind, and these hold within a kind.
 8. A reserving worker never issues above its confirmed mark. So wherever it crashes, and whatever its clock does, it never repeats an identifier or goes back, provided that its user resumes from the greatest saved mark, and never confirms one above it. A closing mark may replace the saved marks at any time before the next start, or never. Once it has, they no longer count as saved. Nothing else may lower or lose a saved mark, and the generator mustn't be copied.
 9. Once the mark that a refusal gave is confirmed, issuing at the same clock reading succeeds, if nothing was issued in between and the worker wasn't closed.
 10. A reserving worker's refusals change nothing, and its confirmed mark never falls.
-11. Closing a reserving worker is never refused. Its closing mark is the last identifier that it issued, or else the one that it resumed from, or else none. It issues nothing afterward.
+11. Closing a reserving worker is never refused. Its closing mark is the last identifier that it issued, or else the one that it resumed from, or else none. It issues nothing afterward, even with a mark that it asked for earlier, and is refused as closed at every clock reading.
 12. README.md's sensor, used as README.md says, never repeats an identifier or goes back, however late it hears of a save. Setting up a used sensor on empty storage isn't such a use.
 13. No shutdown changes where the sensor's marks are kept.
 14. A sensor that finds nothing saved is refused, and saves nothing. Setting up never discards a mark.

@@ -177,12 +177,12 @@ fn main() {
 |-|-|
 | `ReservingGenerator<Kind>.new(layout, worker, span, max_lead = none)` | Starts a worker for the first time, with nothing reserved. A negative span fails with `NegativeSpan`. |
 | `ReservingGenerator<Kind>.resume(layout, worker, last, span, max_lead = none)` | Starts it again from its greatest saved mark, also with nothing reserved. A plain worker switches by resuming from its last identifier, which counts as its saved mark until it saves another. |
-| `sensor.next(now)`, `sensor.issue(now)` | Issue as a `Generator` does, and its three refusals come first. If the identifier is above the confirmed mark, or there's none, they fail with `:unreserved(mark)`, which gives the mark to save. All four are cases of `ReservingRefusal<Kind>`. |
+| `sensor.next(now)`, `sensor.issue(now)` | Issue as a `Generator` does, and its three refusals come first. If the identifier is above the confirmed mark, or there's none, they fail with `:unreserved(mark)`, which gives the mark to save. Those four and `:closed` are the cases of `ReservingRefusal<Kind>`. |
 | `sensor.mark_to_save(now)` | Returns that mark early, so that you can save it in the background. It changes nothing and ignores `max_lead`, so it fails only with `:before_epoch` or `:out_of_time`. |
 | `sensor.confirm(mark)` | Says that a mark is saved. It takes any of the worker's identifiers, and one that's no greater than the confirmed mark changes nothing. It refuses what `resume` would. |
 | `sensor.confirmed` | Is the confirmed mark, or none. |
-| `sensor.close()` | Says that the worker is about to be shut down, and returns its closing mark, or none. It's never refused. From then on, `next` and `issue` always fail with `:out_of_time`. |
-| `sensor.is_closed` | Is whether it has been closed, which tells that refusal from the layout's running out. |
+| `sensor.close()` | Says that the worker is about to be shut down, and returns its closing mark, or none. It's never refused. From then on, `next` and `issue` fail with `:closed`, at every clock reading. |
+| `sensor.is_closed` | Is whether it has been closed. |
 
 **The mark to save** has a full counter. Its tick is the latest of the next identifier's, the confirmed mark's, and the one that holds `now` plus the span (or the layout's last, if that's earlier).
 
@@ -207,7 +207,7 @@ Before an update or a sleep, close the worker, so that it needn't skip the rest 
 
 If the power goes before step 2 is done, the worker resumes from the old mark, as after a crash.
 
-- **A closed worker never issues again,** whatever you confirm, since resuming would repeat those identifiers. To call off a shutdown, carry on with steps 2 and 3.
+- **A closed worker never issues again,** even with a mark that it asked for earlier, since resuming would repeat those identifiers. To call off a shutdown, carry on with steps 2 and 3.
 - **Close the worker that you issue from, and not a copy.** The original would still be open.
 - **Finish step 2, or give it up for good, before step 3.** A closing mark that's saved late could replace the restarted worker's mark, and a crash would then repeat identifiers.
 - **Let background saves finish before step 2.** A greater mark that's saved afterward is safe, but costs what a crash does.
@@ -264,7 +264,7 @@ These hold for every layout and every clock reading. The rules that compare seve
 
 **Planned restarts**
 - `close` is never refused, and changes nothing but `is_closed`. It returns the last identifier that the worker issued, or else the one that it resumed from, or else none.
-- A closed worker refuses to issue at every clock reading, and no method that updates it in place reopens it.
+- A closed worker is refused with `:closed` at every clock reading, and an open one never is. No method that updates a worker in place reopens it.
 - Through any run of clock readings and planned restarts with the same settings, a worker whose marks are confirmed as it asks issues just what it would have if it had kept running, which is what a plain worker would.
 
 **Parts and times**

@@ -45,16 +45,17 @@ Refusal is Shown {
   }
 }
 
-// Why an identifier can't be a worker's last. Resuming from it could repeat the worker's real ones.
+// Why a worker can't resume from an identifier or a mark, or confirm one. Going by it could repeat
+// the worker's real identifiers.
 pub type BadResume =
   | outside_layout     // It has more bits than the layout.
-  | other_worker(Int)  // It was issued by the worker with this number.
+  | other_worker(Int)  // It belongs to the worker with this number.
 
 BadResume is Shown {
   fn text(self) -> Text {
     match self {
-      :outside_layout => "the last identifier has more bits than the layout"
-      :other_worker(worker) => "the last identifier belongs to worker {worker}"
+      :outside_layout => "the identifier or mark has more bits than the layout"
+      :other_worker(worker) => "the identifier or mark belongs to worker {worker}"
     }
   }
 }

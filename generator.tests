@@ -86,8 +86,8 @@ test "a worker can't resume from an identifier that isn't its own" {
   (last, _) = Generator<Order>.new(small, 2).next(epoch)
   expect Generator<Order>.resume(small, each(1, 6, -1), last) fails :other_worker(2)
   expect Generator<Order>.resume(small, 0, Id.from_bits(256)) fails :outside_layout
-  expect "{BadResume.other_worker(2)}" == "the last identifier belongs to worker 2"
-  expect "{BadResume.outside_layout}" == "the last identifier has more bits than the layout"
+  expect "{BadResume.other_worker(2)}" == "the identifier or mark belongs to worker 2"
+  expect "{BadResume.outside_layout}" == "the identifier or mark has more bits than the layout"
 }
 
 test "a limit refuses a borrow until the clock is close enough, and says when that is" {

@@ -53,13 +53,13 @@ NegativeSpan is Shown {
 }
 
 // Why a reserving worker couldn't issue an identifier. The first three are Refusal's cases, and
-// adding the last one there would break the programs that match each of those. For the same
-// reason, a closed worker has no case of its own here, and is refused as out of time.
+// adding the others there would break the programs that match each of those.
 pub type ReservingRefusal<Kind> =
   | before_epoch
   | out_of_time
   | too_far_ahead(retry_at: Moment)
   | unreserved(mark: Id<Kind>)  // Save this mark, confirm it, and try again.
+  | closed
 
 ReservingRefusal<Kind> is Shown {
   fn text(self) -> Text {
@@ -68,6 +68,7 @@ ReservingRefusal<Kind> is Shown {
       :out_of_time => Refusal.out_of_time.text()
       :too_far_ahead(retry_at) => Refusal.too_far_ahead(retry_at).text()
       :unreserved(mark) => "the mark {mark} has to be saved and confirmed first"
+      :closed => "the worker is closed"
     }
   }
 }
@@ -152,6 +153,8 @@ pub fn ReservingGenerator.next(self, now: Moment) -> (Id<Kind>, ReservingGenerat
       and not result.1.is_closed
   }
 
+  claim if @is_closed { fails :closed }
+
   // Whatever reason it gives is true.
   claim if fails refusal {
     match refusal {
@@ -159,10 +162,11 @@ pub fn ReservingGenerator.next(self, now: Moment) -> (Id<Kind>, ReservingGenerat
       :out_of_time => @plain.next(now) fails :out_of_time
       :too_far_ahead(retry_at) => @plain.next(now) fails :too_far_ahead(retry_at)
       :unreserved(mark) => @plain.next(now) succeeds and mark == @mark_to_save(now)
+      :closed => @is_closed
     }
   }
 
-  if @is_closed { fail :out_of_time }
+  if @is_closed { fail :closed }
   (id, plain) = @plain.next(now) catch refusal { fail same_refusal<Kind>(refusal) }
   if not @has_reserved(id) {
     mark = @mark_to_save(now) catch refusal { fail same_refusal<Kind>(refusal) }

@@ -291,7 +291,7 @@ test "a worker that has issued nothing closes with what it resumed from, or with
 
   if each(false, true) { unused.confirm(own(15, 3)) }
   expect unused.close() is none
-  expect unused.issue(epoch + 5s) fails :out_of_time
+  expect unused.issue(epoch + 5s) fails :closed
 }
 
 test "the limit on borrowing means no wait after a planned restart" {
@@ -318,8 +318,8 @@ test "a closed worker issues nothing, even once a save that was under way is con
 
   before = sensor
   now = epoch + each(-1s, 5s, 20s, 200s)
-  expect sensor.next(now) fails :out_of_time
-  expect sensor.issue(now) fails :out_of_time
+  expect sensor.next(now) fails :closed
+  expect sensor.issue(now) fails :closed
   expect sensor.close() == own(5, 0)
   expect sensor == before
 }

@@ -21,7 +21,7 @@ type Step =
   | close
   | planned_restart
 
-type Outcome = issued(Id<Reading>) | unreserved(Id<Reading>) | refused(Refusal)
+type Outcome = issued(Id<Reading>) | unreserved(Id<Reading>) | refused(Refusal) | closed
 
 const epoch_ms = 5000
 const tick_ms = 10
@@ -71,7 +71,7 @@ fn Sensor.expected_mark(self) -> Id<Reading> fails Refusal {
 }
 
 fn Sensor.expected_outcome(edit self) -> Outcome {
-  if @model.is_closed { return :refused(:out_of_time) }
+  if @model.is_closed { return :closed }
   (id, plain) = @model.plain.next(@now()) catch refusal { return :refused(refusal) }
   if @model.confirmed is some(mark) and id <= mark {
     @model.plain = plain
@@ -89,6 +89,7 @@ fn Sensor.issue(edit self) {
       :out_of_time => Outcome.refused(:out_of_time)
       :too_far_ahead(retry_at) => Outcome.refused(:too_far_ahead(retry_at))
       :unreserved(mark) => Outcome.unreserved(mark)
+      :closed => Outcome.closed
     }
   }
 
@@ -103,7 +104,7 @@ fn Sensor.issue(edit self) {
       expect @generator == before
       @saving.push_unique(mark)
     }
-    :refused(_) => expect @generator == before
+    :refused(_) | :closed => expect @generator == before
   }
 }
 
