@@ -73,8 +73,8 @@ A `ReservingGenerator` issues the same identifiers as a `Generator`, and you sav
 
 ```stet
 import io
-import local/tickid { Id, Layout, ReservingGenerator }
 import tasks
+import local/tickid { Id, Layout, ReservingGenerator }
 
 type Reading {}
 data DamagedMark { text: Text }
@@ -103,10 +103,7 @@ fn set_up() {
 
 // A missing or damaged file is refused, since to start afresh would repeat identifiers.
 fn saved_mark() -> Id<Reading>? {
-  text = io.read_text("mark") catch io.Error { reason: :missing, .. } {
-    fail SetUpError.not_set_up
-  }
-
+  text = io.read_text("mark") catch io.Error { reason: :missing, .. } { fail SetUpError.not_set_up }
   if text == no_mark { return none }
   Id<Reading>.parse(text) else fail DamagedMark { text }
 }
@@ -135,7 +132,7 @@ fn label(edit sensor: ReservingGenerator<Reading>, now: Moment) -> Id<Reading> {
 // that the news is about, which a closing mark may have replaced.
 fn confirm_saved(edit sensor: ReservingGenerator<Reading>) {
   mark = saved_mark() else return
-  save(mark)  // The save that we've just read may have failed, or may not be durable yet.
+  save(mark)  // This makes it durable, in case the save that wrote it failed or hasn't finished.
   sensor.confirm(mark)
 }
 
@@ -285,7 +282,7 @@ These hold for every layout and every clock reading. The rules that compare seve
 
 ## What's only tested
 - **That mixing kinds doesn't compile.** test/misuse.sh adds the package to an empty project, and tries passing, storing, comparing, resuming, confirming, closing and issuing with the wrong kind. It also tries to change each field of an identifier, a generator and a layout, and to reach the plain generator inside a reserving one. You can still change a kind on purpose, by way of `from_bits`, `parse` or `pack`.
-- **The two programs above,** which test/readme.sh takes from this file and runs with a fake clock. The sensor's is also run through planned restarts, crashes and disk failures, and with its mark behind a link, through generated lives with background saves, late news and power cuts (test/lives.sh), and through setting up, updates and lost storage on a real disk (test/folders.sh).
+- **The two programs above,** which test/readme.sh takes from this file and runs with a fake clock. The sensor's is also run through planned restarts, crashes and disk failures. With its mark behind a link, test/lives.sh draws lives for it with updates, lost storage, background saves, late news and power cuts, and test/folders.sh sets it up, updates it and takes its storage away on a real disk.
 - **What reserving costs,** and how many saves it makes.
 - The JSON or bytes around an identifier's text, the defaults of `tick_length` and `max_lead`, and the wording of failures.
 
