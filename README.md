@@ -4,6 +4,7 @@ Typed, time-sortable identifiers that fit in 64 bits, for record keys in a shard
 ## Getting started
 Add this folder to your project with `stet add DIR local/tickid`, and then:
 
+<!-- example: orders -->
 ```stet
 import local/tickid { Generator, Id, Layout }
 
@@ -71,16 +72,17 @@ Identifiers work with `==` and `<`, and as keys of a Map or a Set. They sort by 
 ## Reserving ahead
 A `ReservingGenerator` issues the same identifiers as a `Generator`, and you save just one value now and then. That's a *mark*: the greatest identifier that the worker may issue. This sensor reserves an hour at a time, so a reading every second costs it 24 saves a day, and not 86,400.
 
+<!-- example: sensor -->
 ```stet
 import io
 import tasks
 import local/tickid { Id, Layout, ReservingGenerator }
 
-type Reading {}
-data DamagedMark { text: Text }
-type SetUpError = not_set_up | already_set_up
+pub type Reading {}
+pub data DamagedMark { text: Text }
+pub type SetUpError = not_set_up | already_set_up
 
-SetUpError is Shown {
+pub SetUpError is Shown {
   fn text(self) -> Text {
     match self {
       :not_set_up => "nothing is saved: the sensor's storage is missing, or it was never set up"
@@ -89,12 +91,12 @@ SetUpError is Shown {
   }
 }
 
-const epoch = Moment.from_seconds(1_798_761_600)
-const layout = Layout.new(epoch, time_bits: 41, worker_bits: 10, counter_bits: 12)
+pub const epoch = Moment.from_seconds(1_798_761_600)
+pub const layout = Layout.new(epoch, time_bits: 41, worker_bits: 10, counter_bits: 12)
 const no_mark = "new"  // What the file holds while there's no mark.
 
 // Do this once, on purpose, and never because a start was refused: the storage may only be missing.
-fn set_up() {
+pub fn set_up() {
   io.update("mark", saved => {
     if saved is not none { fail SetUpError.already_set_up }
     copy no_mark.bytes
@@ -102,25 +104,25 @@ fn set_up() {
 }
 
 // A missing or damaged file is refused, since to start afresh would repeat identifiers.
-fn saved_mark() -> Id<Reading>? {
+pub fn saved_mark() -> Id<Reading>? {
   text = io.read_text("mark") catch io.Error { reason: :missing, .. } { fail SetUpError.not_set_up }
   if text == no_mark { return none }
   Id<Reading>.parse(text) else fail DamagedMark { text }
 }
 
 // io.update is atomic and durable, and makes saves that overlap take turns.
-fn save(mark: Id<Reading>) {
+pub fn save(mark: Id<Reading>) {
   io.update("mark", _ => max(mark, saved_mark() else mark).text().into_bytes())
 }
 
-fn start(worker: Int) -> ReservingGenerator<Reading> {
+pub fn start(worker: Int) -> ReservingGenerator<Reading> {
   match saved_mark() {
     some(mark) => ReservingGenerator.resume(layout, worker, mark, span: 1h)
     none => ReservingGenerator.new(layout, worker, span: 1h)
   }
 }
 
-fn label(edit sensor: ReservingGenerator<Reading>, now: Moment) -> Id<Reading> {
+pub fn label(edit sensor: ReservingGenerator<Reading>, now: Moment) -> Id<Reading> {
   sensor.issue(now) catch :unreserved(mark) {
     save(mark)
     sensor.confirm(mark)  // This has to come after the save has succeeded.
@@ -130,14 +132,14 @@ fn label(edit sensor: ReservingGenerator<Reading>, now: Moment) -> Id<Reading> {
 
 // Handles the news of a background save. It confirms the mark that's saved now, and not the one
 // that the news is about, which a closing mark may have replaced.
-fn confirm_saved(edit sensor: ReservingGenerator<Reading>) {
+pub fn confirm_saved(edit sensor: ReservingGenerator<Reading>) {
   mark = saved_mark() else return
   save(mark)  // This makes it durable, in case the save that wrote it failed or hasn't finished.
   sensor.confirm(mark)
 }
 
 // Unlike `save`, this replaces a greater mark. It never removes the file, which may be a link.
-fn shut_down(edit sensor: ReservingGenerator<Reading>) {
+pub fn shut_down(edit sensor: ReservingGenerator<Reading>) {
   text = sensor.close()?.text() else no_mark
   io.update("mark", saved => {
     if saved is none { fail SetUpError.not_set_up }
@@ -160,7 +162,7 @@ fn main() {
   sensor = start(worker: 7)
   third = label(edit sensor, Clock.now() + 2s)  // This is dated at its reading.
 
-  sensor = start(worker: 7)  // The sensor crashes, and resumes from its mark.
+  sensor = start(worker: 7)                      // The sensor crashes, and resumes from its mark.
   fourth = label(edit sensor, Clock.now() + 3s)  // This is dated about an hour ahead.
   Console.print("{first} < {second} < {third} < {fourth}")
 }
@@ -213,6 +215,7 @@ If the power goes before step 2 is done, the worker resumes from the old mark, a
 ### Checking for a wild mark
 Don't compare a new mark with the clock, which agrees with it. Compare it with the mark that's saved now, by copying this. `longest_gap` is the longest that the worker ever goes without a label, on or off.
 
+<!-- example: is_wild -->
 ```stet
 pub fn is_wild<Kind>(
   id_layout: Layout,
@@ -282,7 +285,7 @@ These hold for every layout and every clock reading. The rules that compare seve
 
 ## What's only tested
 - **That mixing kinds doesn't compile.** test/misuse.sh adds the package to an empty project, and tries passing, storing, comparing, resuming, confirming, closing and issuing with the wrong kind. It also tries to change each field of an identifier, a generator and a layout, and to reach the plain generator inside a reserving one. You can still change a kind on purpose, by way of `from_bits`, `parse` or `pack`.
-- **The two programs above,** which test/readme.sh takes from this file and runs with a fake clock. The sensor's is also run through planned restarts, crashes and disk failures. With its mark behind a link, test/lives.sh draws lives for it with updates, lost storage, background saves, late news and power cuts, and test/folders.sh sets it up, updates it and takes its storage away on a real disk.
+- **The two programs above,** which are kept with their tests in examples/. test/readme.sh sees that this file prints them, and runs them with a fake clock. The sensor's is also run through planned restarts, crashes and disk failures. With its mark behind a link, test/lives.sh draws lives for it with updates, lost storage, background saves, late news and power cuts, and test/folders.sh sets it up, updates it and takes its storage away on a real disk.
 - **What reserving costs,** and how many saves it makes.
 - The JSON or bytes around an identifier's text, the defaults of `tick_length` and `max_lead`, and the wording of failures.
 

@@ -4,10 +4,10 @@
 set -eu
 . test/support/user_project.sh
 
-example 2 > src/main.stet
+example sensor > src/main.stet
 stet build --dev src/main.stet -o as_printed
 
-example 2 | sed '/^fn main/,/^}/d' > src/main.stet
+example sensor | sed '/^fn main/,/^}/d' > src/main.stet
 cat >> src/main.stet <<'END'
 
 // Starts the sensor, labels each second in a range, and then crashes or shuts down.

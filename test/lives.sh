@@ -3,7 +3,7 @@
 set -eu
 . test/support/user_project.sh
 
-example 2 > src/main.stet
+example sensor > src/main.stet
 
 cat > src/main.tests <<'END'
 import file_details

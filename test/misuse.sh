@@ -87,7 +87,7 @@ refused type-mismatch 'pub fn f(id: Id<Customer>) { cancel(id.bits) }'
 refused type-mismatch 'pub fn f(id: Id<Customer>) { cancel(id.text()) }'
 refused private-field 'pub fn f(id: Id<Customer>) { cancel(Id { ..id }) }'
 
-# The proofs of rules 1 to 3, 5 and 8 to 10 suppose that only the package's calls change these fields.
+# The proofs of rules 1 to 3, 5 and 8 to 10 suppose that only the package changes these fields.
 read_only() {
   type=$1
   shift

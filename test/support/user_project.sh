@@ -10,8 +10,11 @@ mkdir src
 grep '^stet ' "$package/package.stet" > package.stet
 stet add "$package" local/tickid
 
-# Prints README.md's example with this number, counting from 1.
+# Prints the block of README.md that follows the line `<!-- example: NAME -->`.
 example() {
-  awk -v wanted="$1" '/^```/ { inside = ($0 == "```stet" && ++seen == wanted); next } inside' \
-    "$package/README.md"
+  awk -v marker="<!-- example: $1 -->" '
+    /^```/ { inside = (previous == marker) }
+    inside && !/^```/ { print }
+    { previous = $0 }
+  ' "$package/README.md"
 }
