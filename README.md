@@ -285,7 +285,7 @@ These hold for every layout and every clock reading. The rules that compare seve
 
 ## What's only tested
 - **That mixing kinds doesn't compile.** test/misuse.sh adds the package to an empty project, and tries passing, storing, comparing, resuming, confirming, closing and issuing with the wrong kind. It also tries to change each field of an identifier, a generator and a layout, and to reach the plain generator inside a reserving one. You can still change a kind on purpose, by way of `from_bits`, `parse` or `pack`.
-- **The two programs above,** which are kept with their tests in examples/. test/readme.sh sees that this file prints them, and runs them with a fake clock. The sensor's is also run through planned restarts, crashes and disk failures. With its mark behind a link, test/lives.sh draws lives for it with updates, lost storage, background saves, late news and power cuts, and test/folders.sh sets it up, updates it and takes its storage away on a real disk.
+- **The two programs above,** which are kept with their tests in examples/. test/readme.sh sees that this file prints them, and runs them with a fake clock. The sensor's is also run through planned restarts, crashes and disk failures. With its mark behind a link, examples/sensor/lives.tests draws lives for it with updates, lost storage, background saves, late news and power cuts, and test/folders.sh sets it up, updates it and takes its storage away on a real disk.
 - **What reserving costs,** and how many saves it makes.
 - The JSON or bytes around an identifier's text, the defaults of `tick_length` and `max_lead`, and the wording of failures.
 

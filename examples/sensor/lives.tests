@@ -1,15 +1,11 @@
-#!/bin/sh
-# Runs README.md's sensor through generated lives, on a fake disk where its mark is behind a link.
-set -eu
-. test/support/user_project.sh
-
-example sensor > src/main.stet
-
-cat > src/main.tests <<'END'
+// Runs the sensor through generated lives, on a fake disk where its mark is behind a link.
 import file_details
-import local/tickid { Generator }
+import io
 import system { FakeDisk }
 import tasks
+import tickid { Generator, Id, ReservingGenerator }
+import ./main { Reading, confirm_saved, epoch, label, layout, save, saved_mark }
+import ./main { set_up, shut_down, start }
 
 with Fs, Disk, FileInfo, FileControl = FakeDisk.new()
 
@@ -20,6 +16,7 @@ type HalfHours = Int where 0 <= it <= 6
 type Changes = Int where 0 <= it <= 7
 
 type Attempt = start | reading(HalfHours) | shut_down
+
 type Step =
   | reading(HalfHours)
   | crash
@@ -156,21 +153,21 @@ test "a background save can overlap a reading, news, a planned restart and anoth
   save(device.sensor.mark_to_save(epoch + 10m))
   marks = [20m, 30m].map(time => device.sensor.mark_to_save(epoch + time))
   is_restarted = each(false, true)
-  simulate(only: [], () => tasks.all(
-    () => {
-      if is_restarted {
-        shut_down(edit device.sensor)
-        device.sensor = start(7)
-        confirm_saved(edit device.sensor)
-      }
+  simulate(
+    only: [],
+    () => tasks.all(
+      () => {
+        if is_restarted {
+          shut_down(edit device.sensor)
+          device.sensor = start(7)
+          confirm_saved(edit device.sensor)
+        }
 
-      device.read(epoch + 2h)
-    },
-    () => tasks.map(marks, mark => save(mark)),
-  ))
+        device.read(epoch + 2h)
+      },
+      () => tasks.map(marks, mark => save(mark)),
+    ),
+  )
 
   device.end()
 }
-END
-
-stet test --thorough
