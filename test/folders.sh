@@ -7,20 +7,8 @@ set -eu
 example sensor > src/main.stet
 stet build --dev src/main.stet -o as_printed
 
-example sensor | sed '/^fn main/,/^}/d' > src/main.stet
-cat >> src/main.stet <<'END'
-
-// Starts the sensor, labels each second in a range, and then crashes or shuts down.
-fn main() {
-  [from, to, ending] = Env.args() else panic("it takes three arguments")
-  first = from.to_int() else panic("it's a number")
-  last = to.to_int() else panic("it's a number")
-  var sensor = start(worker: 7)
-  for second in first..=last { Console.print("{label(edit sensor, epoch + second * 1s)}") }
-  if ending == "shut-down" { shut_down(edit sensor) }
-}
-END
-stet build --dev src/main.stet -o sensor
+cp "$package/examples/sensor/label_seconds.stet" src
+stet build --dev src/label_seconds.stet -o sensor
 
 set_up() { (cd v1 && ../as_printed set-up); }
 
