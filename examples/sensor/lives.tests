@@ -1,11 +1,11 @@
 // Runs the sensor through generated lives, on a fake disk where its mark is behind a link.
-import file_details
 import io
 import system { FakeDisk }
 import tasks
 import tickid { Generator, Id, ReservingGenerator }
 import ./main { Reading, confirm_saved, epoch, label, layout, save, saved_mark }
 import ./main { set_up, shut_down, start }
+import ./storage
 
 with Fs, Disk, FileInfo, FileControl = FakeDisk.new()
 
@@ -40,16 +40,8 @@ type Device {
   unbroken: Generator<Reading>?,
 }
 
-// A new version's folder has nothing but the link.
-fn install() {
-  io.remove("mark")
-  file_details.make_symlink("/state/mark", "mark")
-  io.sync_parent("mark")
-}
-
 fn new_device() -> Device {
-  io.make_folders("/state")
-  install()
+  storage.mount_and_install()
   set_up()
   Device { sensor: start(7), unbroken: Generator.new(layout, 7) }
 }
@@ -68,8 +60,7 @@ fn Device.crash(edit self) {
 
 // Only a reading that's already reserved can do without storage, and nothing may be written there.
 fn Device.try_without_storage(edit self, attempt: Attempt) {
-  io.rename("/state", "/unmounted")
-  io.make_folders("/state")
+  storage.unmount()
   match attempt {
     :start => expect start(7) fails :not_set_up
     :reading(time) => {
@@ -83,9 +74,7 @@ fn Device.try_without_storage(edit self, attempt: Attempt) {
     :shut_down => expect shut_down(edit @sensor) fails :not_set_up
   }
 
-  expect io.list_names("/state").is_empty()
-  io.remove("/state")
-  io.rename("/unmounted", "/state")
+  storage.remount()
   if attempt is :start | :shut_down { @crash() }
 }
 
@@ -103,7 +92,7 @@ fn Device.live(edit self, step: Step) {
     :crash => @crash()
     :planned_restart | :update => {
       shut_down(edit @sensor)
-      if step is :update { install() }
+      if step is :update { storage.install() }
       @sensor = start(7)
     }
     :without_storage(attempt) => @try_without_storage(attempt)

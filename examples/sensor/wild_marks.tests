@@ -42,3 +42,25 @@ test "the largest jump that the check misses is the one that README.md gives" {
   expect not is_wild(layout, sensor.mark_to_save(limit - 1us), saved, sensor.span, 5m)
   expect is_wild(layout, sensor.mark_to_save(limit), saved, sensor.span, 5m)
 }
+
+fn parsed(text: Str) -> Id<Reading> { Id<Reading>.parse(text) else panic("it's an identifier") }
+
+test "after the span is shortened, marks pass until a gap and two ticks after the saved one" {
+  saved = parsed("0000DR2100ZZZ")
+  sensor = ReservingGenerator.resume(layout, 7, saved, span: 1m)
+  (elapsed, text, is_called_wild) = each(
+    (10s, "0000DR2140ZZZ", false),
+    (3600s, "0000DYRW00ZZZ", false),
+    (3905.001s, "0000F40940ZZZ", false),
+    (3905.002s, "0000F40980ZZZ", true),
+  )
+  mark = sensor.mark_to_save(epoch + elapsed)
+  expect mark.text() == text
+  expect is_wild(layout, mark, saved, sensor.span, 5m) == is_called_wild
+}
+
+test "the check answers wild if either mark has no time" {
+  too_wide = parsed("8000000000W00")
+  good = parsed("0000DR2100ZZZ")
+  expect is_wild(layout, too_wide, good, 1h, 5m) and is_wild(layout, good, too_wide, 1h, 5m)
+}
