@@ -4,6 +4,7 @@
 set -eu
 . test/support/user_project.sh
 
+allow_mark
 example sensor > src/main.stet
 stet build --dev src/main.stet -o as_printed
 

@@ -78,7 +78,11 @@ only_orders type-mismatch 'pub fn f(g: Reserving<KIND>, at: Moment) { cancel(g.m
 only_orders type-mismatch 'pub fn f(edit g: Reserving<KIND>, now: Moment) { cancel(g.issue(now)) }'
 only_orders type-mismatch 'pub fn f(edit g: Reserving<KIND>) -> Id<Order>? { g.close() }'
 
-# The plain generator inside it would issue with nothing reserved.
+# One function can't pass on the refusals of two kinds, as README.md says.
+only_orders type-shape \
+  'pub fn f(a: Reserving<Order>, b: Reserving<KIND>, at: Moment) { _ = (a.next(at), b.next(at)) }'
+
+# The plain generator inside a reserving one would issue with nothing reserved.
 refused private-field 'pub fn f(g: Reserving<Order>, now: Moment) { cancel(g.plain.next(now).0) }'
 
 # A number or a text becomes an identifier only by a call that says so.

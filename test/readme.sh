@@ -4,6 +4,14 @@
 set -eu
 . test/support/user_project.sh
 
+example sensor > src/main.stet
+if stet check > check.log 2>&1 || ! grep -q 'error: over-limits:' check.log; then
+  echo "README.md says that the sensor needs 'may edit mark', but check says:"
+  cat check.log
+  exit 1
+fi
+
+allow_mark
 for program in orders sensor; do
   example "$program" > src/main.stet
 

@@ -1,4 +1,4 @@
-# Makes an empty project that has added this package as README.md says, and moves into it. The
+# Makes a new tool that has added this package as README.md says, and moves into it. The
 # scripts in test/ source this from the package's folder.
 
 package=$PWD
@@ -6,9 +6,14 @@ project=$(mktemp -d)
 trap 'rm -rf "$project"' EXIT
 
 cd "$project"
-mkdir src
-grep '^stet ' "$package/package.stet" > package.stet
+stet new . tool empty
 stet add "$package" local/tickid
+
+# Lets the tool edit the sensor's file, as README.md says to.
+allow_mark() {
+  awk '{ print } /^limits / { print "  may edit mark" }' package.stet > allowed
+  mv allowed package.stet
+}
 
 # Prints the block of README.md that follows the line `<!-- example: NAME -->`.
 example() {
