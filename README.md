@@ -238,7 +238,7 @@ The sensor doesn't use it. If it never goes over 5 minutes without a label, it c
 - **You can be stricter if the worker has kept running since it asked for the saved mark.** A good mark's time is then later by at most one tick plus the time since, by `Clock.monotonic()`.
 
 ## What's proved
-These hold for every layout and every clock reading. The rules that compare several calls are in proved.stet. "Issuing" and "Refusals" are about a `Generator`.
+These hold for every layout and every clock reading. The rules that compare several calls are in proved/. "Issuing" and "Refusals" are about a `Generator`.
 
 **Issuing**
 - Under one layout, workers with different numbers never issue the same identifier.

@@ -25,6 +25,6 @@ done
 
 # The check for a wild mark has to be the one that's proved, and to compile inside the sensor.
 example is_wild > check
-sed -n '/^pub fn is_wild/,/^}/p' "$package/proved.stet" | diff - check
+sed -n '/^pub fn is_wild/,/^}/p' "$package/proved/wild_marks.stet" | diff - check
 example sensor | cat - check > src/main.stet
 stet check
