@@ -7,7 +7,7 @@ test "the run that's proved does issue, before and after a crash" {
     events.extend([:start(10s, none), :save(mark), :confirm(mark), :issue(epoch + 5s)])
   }
 
-  expect issue_through_crashes(layout, 1, none, events).map(id => id.bits) == [84, 260]
+  expect issue_through_restarts(layout, 1, none, events).map(id => id.bits) == [84, 260]
 }
 
 test "the run that's proved resumes from a closing mark only if it was saved" {
@@ -16,6 +16,7 @@ test "the run that's proved resumes from a closing mark only if it was saved" {
   mark = Id<Order>.from_bits(263)
   life: List<Event> = [:start(10s, none), :save(mark), :confirm(mark), :issue(epoch + 5s), :close]
   saving: List<Event> = [:save_closing_mark]
-  expect issue_through_crashes(layout, 1, none, life + saving + life).map(id => id.bits) == [84, 85]
-  expect issue_through_crashes(layout, 1, none, life + life).map(id => id.bits) == [84]
+  expect issue_through_restarts(layout, 1, none, life + saving + life).map(id => id.bits)
+    == [84, 85]
+  expect issue_through_restarts(layout, 1, none, life + life).map(id => id.bits) == [84]
 }

@@ -11,10 +11,10 @@ pub type Event =
   | save_closing_mark
   | start(span: Duration, max_lead: Lead?)  // For the first time, or after a crash or a shutdown.
 
-// Runs a reserving worker whose user confirms nothing above the greatest saved mark, and resumes
-// from that. A closing mark replaces the saved ones at any time before the next start, or never.
-// `switched_at` is its last identifier as a plain worker, if it has one.
-pub fn issue_through_crashes(
+// Runs a reserving worker through crashes and planned restarts. Its user confirms nothing above the
+// greatest saved mark, and resumes from that. A closing mark replaces the saved ones at any time
+// before the next start, or never. `switched_at` is its last identifier as a plain worker, if any.
+pub fn issue_through_restarts(
   layout: Layout,
   worker: Int,
   switched_at: Id<Order>?,

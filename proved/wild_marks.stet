@@ -17,7 +17,7 @@ pub fn is_wild<Kind>(
 
 // All that this knows of the saved mark is that it covers the last label. So it may be a closing
 // mark, a plain worker's last identifier, or a mark that was asked for at any time, with any span.
-pub proof fn a_steady_clock_is_never_called_wild_after_a_restart(
+pub proof fn is_wild_passes_a_steady_clock(
   before: Generator<Order>,
   labelled_at: Moment,
   saved: Id<Order>,
@@ -32,8 +32,7 @@ pub proof fn a_steady_clock_is_never_called_wild_after_a_restart(
 
   claim if before.next(labelled_at) returns issued
       and issued.0 <= saved
-      and (if after.confirmed is some(confirmed) { confirmed <= saved })
-      and (if after.plain.last is some(last) { layout.number(last) <= saved.bits })
+      and has_nothing_above(after, saved)
       and after.mark_to_save(now) returns mark
       and layout.time_of(saved) is not none
       and layout.time_of(mark) is not none {
@@ -42,22 +41,13 @@ pub proof fn a_steady_clock_is_never_called_wild_after_a_restart(
 
   if before.next(labelled_at) returns issued
       and issued.0 <= saved
-      and (if after.confirmed is some(confirmed) { confirmed <= saved })
-      and (if after.plain.last is some(last) { layout.number(last) <= saved.bits })
-      and after.mark_to_save(now) returns mark
       and layout.unpack(issued.0) is some(label)
-      and layout.unpack(saved) is some(from)
-      and layout.unpack(mark) is some(to) {
+      and layout.unpack(saved) is some(from) {
     layout.number_keeps_order(from, label)
     prove labelled_at.micros() < layout.start_micros(from.tick + 1)
-    if after.confirmed is some(confirmed) and layout.unpack(confirmed) is some(parts) {
-      layout.number_keeps_order(from, parts)
-    }
-
-    if after.plain.last is some(last) { layout.number_keeps_order(from, last) }
-    prove to.tick <= from.tick + 1
-      or layout.start_micros(to.tick) <= now.micros() + after.span.micros()
   }
+
+  how_far_a_mark_reaches(after, saved, now)
 }
 
 // How late a reading the check can pass. A mark in the layout's last tick may not reach a whole
@@ -85,7 +75,7 @@ pub proof fn a_large_jump_is_always_called_wild(
 
 // README.md's stricter comparison, for a worker that can time how long ago it asked for the saved
 // mark, never rejects a mark from a clock that kept time or stepped back.
-pub proof fn a_steady_clock_is_never_called_wild(
+pub proof fn the_stricter_comparison_passes_a_steady_clock(
   before: ReservingGenerator<Order>,
   asked_at: Moment,
   after: ReservingGenerator<Order>,
@@ -98,26 +88,38 @@ pub proof fn a_steady_clock_is_never_called_wild(
   require elapsed >= 0s, now - asked_at <= elapsed
 
   claim if before.mark_to_save(asked_at) returns saved
-      and (if after.confirmed is some(confirmed) { confirmed <= saved })
-      and (if after.plain.last is some(last) { layout.number(last) <= saved.bits })
+      and has_nothing_above(after, saved)
       and after.mark_to_save(now) returns mark
       and layout.time_of(saved) is some(saved_time)
       and layout.time_of(mark) is some(time) {
     time - saved_time <= elapsed + layout.tick_length
   }
 
-  if before.mark_to_save(asked_at) returns saved
-      and after.mark_to_save(now) returns mark
+  if before.mark_to_save(asked_at) returns saved { how_far_a_mark_reaches(after, saved, now) }
+}
+
+// Whether the worker has issued, confirmed and resumed from nothing above the saved mark.
+spec fn has_nothing_above(sensor: ReservingGenerator<Order>, saved: Id<Order>) -> Bool {
+  (if sensor.confirmed is some(confirmed) { confirmed <= saved })
+    and (if sensor.plain.last is some(last) { sensor.plain.layout.number(last) <= saved.bits })
+}
+
+// Such a worker's mark is at most a tick past the saved one, or else within a span of the clock.
+proof fn how_far_a_mark_reaches(sensor: ReservingGenerator<Order>, saved: Id<Order>, now: Moment) {
+  spec layout = sensor.plain.layout
+
+  claim if has_nothing_above(sensor, saved)
+      and sensor.mark_to_save(now) returns mark
       and layout.unpack(saved) is some(from)
       and layout.unpack(mark) is some(to) {
-    if after.confirmed is some(confirmed) and layout.unpack(confirmed) is some(parts) {
+    to.tick <= from.tick + 1 or layout.start_micros(to.tick) <= now.micros() + sensor.span.micros()
+  }
+
+  if layout.unpack(saved) is some(from) {
+    if sensor.confirmed is some(confirmed) and layout.unpack(confirmed) is some(parts) {
       layout.number_keeps_order(from, parts)
     }
 
-    if after.plain.last is some(last) { layout.number_keeps_order(from, last) }
-    prove if (if after.confirmed is some(confirmed) { confirmed <= saved })
-        and (if after.plain.last is some(last) { layout.number(last) <= saved.bits }) {
-      to.tick <= from.tick + 1 or layout.start_micros(to.tick) <= now.micros() + after.span.micros()
-    }
+    if sensor.plain.last is some(last) { layout.number_keeps_order(from, last) }
   }
 }
