@@ -28,6 +28,17 @@ fn refusal_at(edit sensor: ReservingGenerator<Reading>, elapsed: Duration) -> Id
   panic("it should have been refused")
 }
 
+// Issues an identifier, once the worker has been refused with this mark and has confirmed it.
+fn issue_under(
+  edit sensor: ReservingGenerator<Reading>,
+  mark: Id<Reading>,
+  elapsed: Duration,
+) -> Id<Reading> {
+  expect refusal_at(edit sensor, elapsed) == mark
+  sensor.confirm(mark)
+  sensor.issue(epoch + elapsed)
+}
+
 // A worker that has confirmed (15, 3) and issued (5, 0).
 fn running_sensor() -> ReservingGenerator<Reading> {
   var sensor = new_sensor()
@@ -35,6 +46,13 @@ fn running_sensor() -> ReservingGenerator<Reading> {
   expect sensor.issue(epoch + 5s) == own(5, 0)
   sensor
 }
+
+fn planned_restart(edit sensor: ReservingGenerator<Reading>, closing_mark: Id<Reading>) {
+  expect sensor.close() == closing_mark
+  sensor = resumed(closing_mark, sensor.plain.max_lead)
+}
+
+// Starting and resuming
 
 test "a worker starts and resumes with nothing reserved" {
   expect new_sensor().confirmed is none and resumed(own(15, 3)).confirmed is none
@@ -59,21 +77,14 @@ test "a worker number or a last identifier is refused as a plain worker's is, wh
   ) fails :outside_layout
 }
 
-test "the confirmed mark is the greatest, whatever order they're confirmed in" {
-  var sensor = new_sensor()
-  for mark in [own(15, 3), own(22, 1), own(22, 1), own(22, 0), own(15, 3)] { sensor.confirm(mark) }
-  expect sensor.confirmed == own(22, 1)
+test "a plain worker switches by resuming from its last identifier, and skips none" {
+  (last, _) = Generator<Reading>.new(small, 1).next(epoch + 5s)
+  var sensor = resumed(last)
+  sensor.confirm(refusal_at(edit sensor, 5s))
+  expect sensor.issue(epoch + 5s) == own(5, 1)
 }
 
-test "a mark that isn't the worker's is refused, even below the confirmed one" {
-  var sensor = new_sensor()
-  sensor.confirm(own(22, 3))
-  before = sensor
-  others = small.pack<Reading>(Parts { tick: each(0, 30), worker: 2, counter: 3 })
-  expect sensor.confirm(others) fails :other_worker(2)
-  expect sensor.confirm(Id.from_bits(4096)) fails :outside_layout
-  expect sensor == before
-}
+// The mark to save
 
 test "the mark reaches the tick that holds the clock plus the span, or else the last tick" {
   expect new_sensor().mark_to_save(epoch + 5s) == own(15, 3) and own(15, 3).bits == 247
@@ -116,32 +127,43 @@ test "asking is refused when there's no next identifier" {
   expect resumed(own(255, 3)).mark_to_save(epoch + 250s) fails :out_of_time
 }
 
-test "a worker fills its reservation, and then needs another" {
+// Confirming
+
+test "the confirmed mark is the greatest, whatever order they're confirmed in" {
   var sensor = new_sensor()
-  for _ in 0..2 { expect refusal_at(edit sensor, 5s) == own(15, 3) }
-  sensor.confirm(own(15, 3))
-  expect sensor.issue(epoch + 5s) == own(5, 0)
-  for counter in 0..4 { expect sensor.issue(epoch + 15s) == own(15, counter) }
-  expect refusal_at(edit sensor, 15s) == own(25, 3)
-  sensor.confirm(own(25, 3))
-  expect sensor.issue(epoch + 15s) == own(16, 0)
+  for mark in [own(15, 3), own(22, 1), own(22, 1), own(22, 0), own(15, 3)] { sensor.confirm(mark) }
+  expect sensor.confirmed == own(22, 1)
 }
 
-test "next returns a new worker, and leaves the old one as it was" {
-  first = running_sensor()
-  (a, second) = first.next(epoch + 5s)
-  (b, _) = second.next(epoch + 5s)
-  expect a == own(5, 1) and b == own(5, 2) and first == running_sensor()
-  expect second.next(epoch + 16s) fails :unreserved(mark) and mark == own(26, 3)
+test "a mark that isn't the worker's is refused, even below the confirmed one" {
+  var sensor = new_sensor()
+  sensor.confirm(own(22, 3))
+  before = sensor
+  others = small.pack<Reading>(Parts { tick: each(0, 30), worker: 2, counter: 3 })
+  expect sensor.confirm(others) fails :other_worker(2)
+  expect sensor.confirm(Id.from_bits(4096)) fails :outside_layout
+  expect sensor == before
 }
 
-test "after each crash it carries on above its mark, even with the clock before the epoch" {
-  for (tick, elapsed) in [(16, 6s), (17, 6s), (18, -100s)] {
-    var sensor = resumed(own(tick - 1, 3))
-    expect refusal_at(edit sensor, elapsed) == own(tick, 3)
-    sensor.confirm(own(tick, 3))
-    expect sensor.issue(epoch + elapsed) == own(tick, 0)
+// `resume` and `confirm` share their failures, and `resume` takes a mark too.
+test "the reason for refusing an identifier is as true of a mark" (bits: u16) {
+  var sensor = new_sensor()
+  sensor.confirm(Id.from_bits(bits)) catch problem {
+    fault = if bits >= 4096 {
+      "has more bits than the layout"
+    } else {
+      "belongs to worker {bits / 4 % 4}"
+    }
+
+    expect "{problem}" == "the identifier or mark {fault}"
   }
+}
+
+test "a confirmed mark whose counter isn't full reserves only that far" {
+  var sensor = new_sensor(span: 0s)
+  sensor.confirm(own(5, 1))
+  for counter in 0..2 { expect sensor.issue(epoch + 5s) == own(5, counter) }
+  expect refusal_at(edit sensor, 5s) == own(5, 3)
 }
 
 test "marks can be saved in the background, and confirmed in any order" {
@@ -159,10 +181,25 @@ test "marks can be saved in the background, and confirmed in any order" {
   expect refusal_at(edit sensor, 23s) == own(33, 3)
 }
 
-test "a wild reading leaves no trace if its mark is ignored" {
-  var sensor = running_sensor()
-  expect refusal_at(edit sensor, 200s) == own(210, 3)
-  expect sensor.issue(epoch + 6s) == own(6, 0)
+// Issuing
+
+test "a worker fills its reservation, and then needs another" {
+  var sensor = new_sensor()
+  for _ in 0..2 { expect refusal_at(edit sensor, 5s) == own(15, 3) }
+  sensor.confirm(own(15, 3))
+  expect sensor.issue(epoch + 5s) == own(5, 0)
+  for counter in 0..4 { expect sensor.issue(epoch + 15s) == own(15, counter) }
+  expect refusal_at(edit sensor, 15s) == own(25, 3)
+  sensor.confirm(own(25, 3))
+  expect sensor.issue(epoch + 15s) == own(16, 0)
+}
+
+test "next returns a new worker, and leaves the old one as it was" {
+  first = running_sensor()
+  (a, second) = first.next(epoch + 5s)
+  (b, _) = second.next(epoch + 5s)
+  expect a == own(5, 1) and b == own(5, 2) and first == running_sensor()
+  expect second.next(epoch + 16s) fails :unreserved(mark) and mark == own(26, 3)
 }
 
 test "the limit on borrowing comes first, and applies after resuming from a mark" {
@@ -187,18 +224,13 @@ test "issuing is refused outside the layout's time, whatever is reserved" {
   expect spent.issue(epoch + 250s) fails :out_of_time
 }
 
-test "a confirmed mark whose counter isn't full reserves only that far" {
-  var sensor = new_sensor(span: 0s)
-  sensor.confirm(own(5, 1))
-  for counter in 0..2 { expect sensor.issue(epoch + 5s) == own(5, counter) }
-  expect refusal_at(edit sensor, 5s) == own(5, 3)
-}
-
-test "a plain worker switches by resuming from its last identifier, and skips none" {
-  (last, _) = Generator<Reading>.new(small, 1).next(epoch + 5s)
-  var sensor = resumed(last)
-  sensor.confirm(refusal_at(edit sensor, 5s))
-  expect sensor.issue(epoch + 5s) == own(5, 1)
+test "while the clock is over a span behind, each mark covers one tick" {
+  var sensor = resumed(own(50, 3))
+  for tick in 51..54 {
+    expect refusal_at(edit sensor, 5s) == own(tick, 3)
+    sensor.confirm(own(tick, 3))
+    for counter in 0..4 { expect sensor.issue(epoch + 5s) == own(tick, counter) }
+  }
 }
 
 test "a refusal says what's wrong" {
@@ -208,28 +240,14 @@ test "a refusal says what's wrong" {
   expect "{same_refusal<Reading>(refusal)}" == "{refusal}"
 }
 
-// `resume` and `confirm` share their failures, and `resume` takes a mark too.
-test "the reason for refusing an identifier is as true of a mark" (bits: u16) {
-  var sensor = new_sensor()
-  sensor.confirm(Id.from_bits(bits)) catch problem {
-    fault = if bits >= 4096 {
-      "has more bits than the layout"
-    } else {
-      "belongs to worker {bits / 4 % 4}"
-    }
+// Crashes
 
-    expect "{problem}" == "the identifier or mark {fault}"
-  }
-}
-
-test "README.md's stricter comparison tells a wild clock's mark from a good one" {
-  sensor = running_sensor()
-  saved_time = small.time_of(own(15, 3)) else panic("it's the layout's")
-
-  // The saved mark was asked for at 5s, and 11s have passed.
-  for (reading, is_wild) in [(16s, false), (0s, false), (18s, true), (200s, true)] {
-    time = small.time_of(sensor.mark_to_save(epoch + reading)) else panic("it's the layout's")
-    expect (time - saved_time > 11s + small.tick_length) == is_wild
+test "after each crash it carries on above its mark, even with the clock before the epoch" {
+  for (tick, elapsed) in [(16, 6s), (17, 6s), (18, -100s)] {
+    var sensor = resumed(own(tick - 1, 3))
+    expect refusal_at(edit sensor, elapsed) == own(tick, 3)
+    sensor.confirm(own(tick, 3))
+    expect sensor.issue(epoch + elapsed) == own(tick, 0)
   }
 }
 
@@ -242,30 +260,34 @@ test "a crash at once costs a span and a tick, as a lead or else as a wait" {
     and retry_at == epoch + 5s + 9s
 }
 
-test "while the clock is over a span behind, each mark covers one tick" {
-  var sensor = resumed(own(50, 3))
-  for tick in 51..54 {
-    expect refusal_at(edit sensor, 5s) == own(tick, 3)
-    sensor.confirm(own(tick, 3))
-    for counter in 0..4 { expect sensor.issue(epoch + 5s) == own(tick, counter) }
-  }
+// Closing
+
+test "a worker that has issued nothing closes with what it resumed from, or with none" {
+  var sensor = resumed(own(15, 3)), unused = new_sensor()
+  sensor.confirm(own(16, 3))
+  expect sensor.close() == own(15, 3)
+
+  if each(false, true) { unused.confirm(own(15, 3)) }
+  expect unused.close() is none
+  expect unused.issue(epoch + 5s) fails :closed
 }
 
-fn planned_restart(edit sensor: ReservingGenerator<Reading>, closing_mark: Id<Reading>) {
-  expect sensor.close() == closing_mark
-  sensor = resumed(closing_mark, sensor.plain.max_lead)
+test "a closed worker issues nothing, even once a save that was under way is confirmed" {
+  var sensor = running_sensor()
+  saving = sensor.mark_to_save(epoch + 12s)
+  expect sensor.close() == own(5, 0)
+  expect sensor.confirmed == own(15, 3) and sensor.mark_to_save(epoch + 12s) == saving
+  if each(false, true) { sensor.confirm(saving) }
+
+  before = sensor
+  now = epoch + each(-1s, 5s, 20s, 200s)
+  expect sensor.next(now) fails :closed
+  expect sensor.issue(now) fails :closed
+  expect sensor.close() == own(5, 0)
+  expect sensor == before
 }
 
-// Issues an identifier, once the worker has been refused with this mark and has confirmed it.
-fn issue_under(
-  edit sensor: ReservingGenerator<Reading>,
-  mark: Id<Reading>,
-  elapsed: Duration,
-) -> Id<Reading> {
-  expect refusal_at(edit sensor, elapsed) == mark
-  sensor.confirm(mark)
-  sensor.issue(epoch + elapsed)
-}
+// Planned restarts
 
 test "a planned restart skips nothing, unless the power goes before its mark is saved" {
   var sensor = running_sensor()
@@ -284,21 +306,19 @@ test "a planned restart carries on from a borrowed tick, though the clock steps 
   expect issue_under(edit sensor, own(12, 3), 2s) == own(6, 2)
 }
 
-test "a worker that has issued nothing closes with what it resumed from, or with none" {
-  var sensor = resumed(own(15, 3)), unused = new_sensor()
-  sensor.confirm(own(16, 3))
-  expect sensor.close() == own(15, 3)
-
-  if each(false, true) { unused.confirm(own(15, 3)) }
-  expect unused.close() is none
-  expect unused.issue(epoch + 5s) fails :closed
-}
-
 test "the limit on borrowing means no wait after a planned restart" {
   var sensor = ReservingGenerator<Reading>.new(small, 1, 10s, max_lead: 2s)
   expect issue_under(edit sensor, own(15, 3), 5s) == own(5, 0)
   planned_restart(edit sensor, closing_mark: own(5, 0))
   expect issue_under(edit sensor, own(16, 3), 6s) == own(6, 0)
+}
+
+// Wild marks
+
+test "a wild reading leaves no trace if its mark is ignored" {
+  var sensor = running_sensor()
+  expect refusal_at(edit sensor, 200s) == own(210, 3)
+  expect sensor.issue(epoch + 6s) == own(6, 0)
 }
 
 test "a planned restart drops a wild mark that was never used" {
@@ -309,21 +329,6 @@ test "a planned restart drops a wild mark that was never used" {
   expect issue_under(edit sensor, own(16, 3), 6s) == own(6, 0)
 }
 
-test "a closed worker issues nothing, even once a save that was under way is confirmed" {
-  var sensor = running_sensor()
-  saving = sensor.mark_to_save(epoch + 12s)
-  expect sensor.close() == own(5, 0)
-  expect sensor.confirmed == own(15, 3) and sensor.mark_to_save(epoch + 12s) == saving
-  if each(false, true) { sensor.confirm(saving) }
-
-  before = sensor
-  now = epoch + each(-1s, 5s, 20s, 200s)
-  expect sensor.next(now) fails :closed
-  expect sensor.issue(now) fails :closed
-  expect sensor.close() == own(5, 0)
-  expect sensor == before
-}
-
 test "README.md's comparison allows the span too, after a planned restart" {
   var sensor = running_sensor()
   planned_restart(edit sensor, closing_mark: own(5, 0))
@@ -332,5 +337,16 @@ test "README.md's comparison allows the span too, after a planned restart" {
   for (reading, is_wild) in [(16s, false), (0s, false), (18s, true), (200s, true)] {
     time = small.time_of(sensor.mark_to_save(epoch + reading)) else panic("it's the layout's")
     expect (time - (epoch + 5s) > 11s + small.tick_length + sensor.span) == is_wild
+  }
+}
+
+test "README.md's stricter comparison tells a wild clock's mark from a good one" {
+  sensor = running_sensor()
+  saved_time = small.time_of(own(15, 3)) else panic("it's the layout's")
+
+  // The saved mark was asked for at 5s, and 11s have passed.
+  for (reading, is_wild) in [(16s, false), (0s, false), (18s, true), (200s, true)] {
+    time = small.time_of(sensor.mark_to_save(epoch + reading)) else panic("it's the layout's")
+    expect (time - saved_time > 11s + small.tick_length) == is_wild
   }
 }
