@@ -86,7 +86,11 @@ test "a worker can't resume from an identifier that isn't its own" {
   (last, _) = Generator<Order>.new(small, 2).next(epoch)
   expect Generator<Order>.resume(small, each(1, 6, -1), last) fails :other_worker(2)
   expect Generator<Order>.resume(small, 0, Id.from_bits(256)) fails :outside_layout
-  expect "{BadResume.other_worker(2)}" == "the identifier or mark belongs to worker 2"
+}
+
+// A reserving worker's `resume` and `confirm` fail with these too.
+test "the reason for refusing an identifier is worded to fit a mark as well" (worker: Int) {
+  expect "{BadResume.other_worker(worker)}" == "the identifier or mark belongs to worker {worker}"
   expect "{BadResume.outside_layout}" == "the identifier or mark has more bits than the layout"
 }
 

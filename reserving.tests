@@ -1,3 +1,5 @@
+import ./proved { is_wild }
+
 type Reading {}
 
 const epoch = Moment.from_seconds(1_000_000)
@@ -80,8 +82,7 @@ test "a worker number or a last identifier is refused as a plain worker's is, wh
 test "a plain worker switches by resuming from its last identifier, and skips none" {
   (last, _) = Generator<Reading>.new(small, 1).next(epoch + 5s)
   var sensor = resumed(last)
-  sensor.confirm(refusal_at(edit sensor, 5s))
-  expect sensor.issue(epoch + 5s) == own(5, 1)
+  expect issue_under(edit sensor, own(15, 3), 5s) == own(5, 1)
 }
 
 // The mark to save
@@ -136,26 +137,19 @@ test "the confirmed mark is the greatest, whatever order they're confirmed in" {
 }
 
 test "a mark that isn't the worker's is refused, even below the confirmed one" {
-  var sensor = new_sensor()
+  var sensor = each(new_sensor(), running_sensor())
   sensor.confirm(own(22, 3))
   before = sensor
-  others = small.pack<Reading>(Parts { tick: each(0, 30), worker: 2, counter: 3 })
+  others = small.pack<Reading>(Parts { tick: each(0, 30), worker: 2, counter: each(0, 3) })
   expect sensor.confirm(others) fails :other_worker(2)
   expect sensor.confirm(Id.from_bits(4096)) fails :outside_layout
   expect sensor == before
 }
 
-// `resume` and `confirm` share their failures, and `resume` takes a mark too.
-test "the reason for refusing an identifier is as true of a mark" (bits: u16) {
+test "the reason for refusing a mark is true" (bits: u16) {
   var sensor = new_sensor()
   sensor.confirm(Id.from_bits(bits)) catch problem {
-    fault = if bits >= 4096 {
-      "has more bits than the layout"
-    } else {
-      "belongs to worker {bits / 4 % 4}"
-    }
-
-    expect "{problem}" == "the identifier or mark {fault}"
+    expect problem == if bits >= 4096 { :outside_layout } else { :other_worker(bits / 4 % 4) }
   }
 }
 
@@ -173,10 +167,6 @@ test "marks can be saved in the background, and confirmed in any order" {
   sensor.confirm(own(22, 3))
   sensor.confirm(own(15, 3))
   expect sensor.confirmed == own(22, 3)
-  expect sensor.confirm(small.pack(Parts { tick: 30, worker: 2, counter: 0 })) fails :other_worker(
-    2
-  )
-  expect sensor.confirm(Id.from_bits(4096)) fails :outside_layout
   expect sensor.issue(epoch + 22s) == own(22, 0)
   expect refusal_at(edit sensor, 23s) == own(33, 3)
 }
@@ -185,13 +175,10 @@ test "marks can be saved in the background, and confirmed in any order" {
 
 test "a worker fills its reservation, and then needs another" {
   var sensor = new_sensor()
-  for _ in 0..2 { expect refusal_at(edit sensor, 5s) == own(15, 3) }
-  sensor.confirm(own(15, 3))
-  expect sensor.issue(epoch + 5s) == own(5, 0)
+  expect refusal_at(edit sensor, 5s) == own(15, 3)
+  expect issue_under(edit sensor, own(15, 3), 5s) == own(5, 0)
   for counter in 0..4 { expect sensor.issue(epoch + 15s) == own(15, counter) }
-  expect refusal_at(edit sensor, 15s) == own(25, 3)
-  sensor.confirm(own(25, 3))
-  expect sensor.issue(epoch + 15s) == own(16, 0)
+  expect issue_under(edit sensor, own(25, 3), 15s) == own(16, 0)
 }
 
 test "next returns a new worker, and leaves the old one as it was" {
@@ -222,20 +209,21 @@ test "issuing is refused outside the layout's time, whatever is reserved" {
   expect sensor.issue(epoch - 1s) fails :before_epoch
   expect sensor.issue(epoch + 256s) fails :out_of_time
   expect spent.issue(epoch + 250s) fails :out_of_time
+  expect running_sensor().next(epoch + 256s) fails :out_of_time
 }
 
 test "while the clock is over a span behind, each mark covers one tick" {
   var sensor = resumed(own(50, 3))
   for tick in 51..54 {
-    expect refusal_at(edit sensor, 5s) == own(tick, 3)
-    sensor.confirm(own(tick, 3))
-    for counter in 0..4 { expect sensor.issue(epoch + 5s) == own(tick, counter) }
+    expect issue_under(edit sensor, own(tick, 3), 5s) == own(tick, 0)
+    for counter in 1..4 { expect sensor.issue(epoch + 5s) == own(tick, counter) }
   }
 }
 
 test "a refusal says what's wrong" {
   expect "{ReservingRefusal.unreserved(own(15, 3))}"
     == "the mark 000000000007Q has to be saved and confirmed first"
+  expect "{ReservingRefusal<Reading>.closed}" == "the worker is closed"
   refusal = each(Refusal.before_epoch, Refusal.out_of_time, Refusal.too_far_ahead(epoch))
   expect "{same_refusal<Reading>(refusal)}" == "{refusal}"
 }
@@ -245,17 +233,14 @@ test "a refusal says what's wrong" {
 test "after each crash it carries on above its mark, even with the clock before the epoch" {
   for (tick, elapsed) in [(16, 6s), (17, 6s), (18, -100s)] {
     var sensor = resumed(own(tick - 1, 3))
-    expect refusal_at(edit sensor, elapsed) == own(tick, 3)
-    sensor.confirm(own(tick, 3))
-    expect sensor.issue(epoch + elapsed) == own(tick, 0)
+    expect issue_under(edit sensor, own(tick, 3), elapsed) == own(tick, 0)
   }
 }
 
 test "a crash at once costs a span and a tick, as a lead or else as a wait" {
   mark = new_sensor().mark_to_save(epoch + 5s)
   var sensor = resumed(mark)
-  sensor.confirm(refusal_at(edit sensor, 5s))
-  expect small.time_of(sensor.issue(epoch + 5s)) == epoch + 5s + 11s
+  expect small.time_of(issue_under(edit sensor, own(16, 3), 5s)) == epoch + 5s + 11s
   expect resumed(mark, max_lead: 2s).next(epoch + 5s) fails :too_far_ahead(retry_at)
     and retry_at == epoch + 5s + 9s
 }
@@ -280,7 +265,7 @@ test "a closed worker issues nothing, even once a save that was under way is con
   if each(false, true) { sensor.confirm(saving) }
 
   before = sensor
-  now = epoch + each(-1s, 5s, 20s, 200s)
+  now = epoch + each(-1s, 5s, 20s, 200s, 256s)
   expect sensor.next(now) fails :closed
   expect sensor.issue(now) fails :closed
   expect sensor.close() == own(5, 0)
@@ -329,14 +314,14 @@ test "a planned restart drops a wild mark that was never used" {
   expect issue_under(edit sensor, own(16, 3), 6s) == own(6, 0)
 }
 
-test "README.md's comparison allows the span too, after a planned restart" {
+test "is_wild tells a wild clock's mark from a good one after a planned restart" {
   var sensor = running_sensor()
   planned_restart(edit sensor, closing_mark: own(5, 0))
 
   // The closing mark was issued at 5s, and 11s have passed.
-  for (reading, is_wild) in [(16s, false), (0s, false), (18s, true), (200s, true)] {
-    time = small.time_of(sensor.mark_to_save(epoch + reading)) else panic("it's the layout's")
-    expect (time - (epoch + 5s) > 11s + small.tick_length + sensor.span) == is_wild
+  for (reading, is_jump) in [(16s, false), (0s, false), (18s, true), (200s, true)] {
+    mark = sensor.mark_to_save(epoch + reading)
+    expect is_wild(small, mark, own(5, 0), sensor.span, longest_gap: 11s) == is_jump
   }
 }
 
@@ -345,8 +330,8 @@ test "README.md's stricter comparison tells a wild clock's mark from a good one"
   saved_time = small.time_of(own(15, 3)) else panic("it's the layout's")
 
   // The saved mark was asked for at 5s, and 11s have passed.
-  for (reading, is_wild) in [(16s, false), (0s, false), (18s, true), (200s, true)] {
+  for (reading, is_jump) in [(16s, false), (0s, false), (18s, true), (200s, true)] {
     time = small.time_of(sensor.mark_to_save(epoch + reading)) else panic("it's the layout's")
-    expect (time - saved_time > 11s + small.tick_length) == is_wild
+    expect (time - saved_time > 11s + small.tick_length) == is_jump
   }
 }

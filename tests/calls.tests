@@ -1,7 +1,8 @@
-// Uses the calls in README.md's table as an importer would, by their labels and with their
-// defaults. The tests beside the code would still pass if one of them stopped being public.
+// Uses the calls in README.md's tables as an importer would, by their labels and with their
+// defaults, and names their failures. The tests beside the code would still pass if one of them
+// stopped being public.
 import tickid { BadLayout, BadResume, Field, Generator, Id, Layout, OutOfRange, Parts, Refusal }
-import tickid { NegativeSpan, ReservingGenerator }
+import tickid { NegativeSpan, ReservingGenerator, ReservingRefusal }
 
 type Reading {}
 type Alarm {}
@@ -76,6 +77,13 @@ test "a reserving worker issues once its mark is confirmed" {
   expect ReservingGenerator<Reading>.new(layout, 5, span: -1s) fails NegativeSpan { .. }
 }
 
+test "a reserving worker can be closed, and its refusal can be named and printed" {
+  var sensor = ReservingGenerator<Reading>.new(layout, worker: 5, span: 1m)
+  expect sensor.close() is none and sensor.is_closed
+  expect sensor.issue(now: epoch) fails refusal
+    and "{refusal}" == "{ReservingRefusal<Reading>.closed}"
+}
+
 test "a reserving worker has no limit on borrowing unless one is given" {
   mark = layout.pack<Reading>(Parts { tick: 99, worker: 5, counter: 1 })
   expect ReservingGenerator.resume(layout, worker: 5, last: mark, span: 1m)
@@ -105,32 +113,4 @@ test "a program can handle each of a plain worker's refusals by name" {
   expect resume_and_issue(Id.from_bits(0), epoch) == "can't resume"
   expect resume_and_issue(Id.from_bits(42), epoch + 48h) == "can't issue"
   expect resume_and_issue(Id.from_bits(42), epoch) == "issued"
-}
-
-const usual_layout = Layout.new(epoch, time_bits: 41, worker_bits: 10, counter_bits: 12)
-const century = 36_525 * 24h
-
-fn sensor_that_has_labelled() -> ReservingGenerator<Reading> {
-  var sensor = ReservingGenerator<Reading>.new(usual_layout, worker: 7, span: 1h)
-  sensor.confirm(sensor.mark_to_save(epoch + 5s))
-  _ = sensor.issue(epoch + 5s)
-  sensor
-}
-
-test "a closed worker says that it's closed, and only an open one is out of time" {
-  var sensor = sensor_that_has_labelled()
-  expect sensor.issue(epoch + century) fails :out_of_time
-
-  _ = sensor.close()
-  before = sensor
-  expect sensor.issue(epoch + each(7s, -1s, century)) fails refusal
-    and "{refusal}" == "the worker is closed"
-  expect sensor == before
-}
-
-test "another worker's mark isn't called the last identifier" {
-  var sensor = sensor_that_has_labelled()
-  mark = ReservingGenerator<Reading>.new(usual_layout, worker: 8, span: 1h).mark_to_save(epoch)
-  expect sensor.confirm(mark) fails problem
-    and "{problem}" == "the identifier or mark belongs to worker 8"
 }
