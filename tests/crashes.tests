@@ -1,6 +1,7 @@
 // Runs a reserving worker through clock steps, slow or lost saves, crashes and planned restarts,
 // beside a model that's made of a plain worker and the rules for marks.
 import tickid { Generator, Id, Layout, Lead, Refusal, ReservingGenerator }
+import ./helpers { start_reserving }
 
 type Reading {}
 
@@ -12,7 +13,7 @@ type Ms = Int where 0 <= it <= 45
 type Count = Int where 1 <= it <= 12
 
 // A save's number picks one of those that are under way. It may finish with nobody confirming it.
-type Step =
+type ReservingStep =
   | burst(Count)
   | move_clock(Shift)
   | ask
@@ -27,7 +28,7 @@ const epoch_ms = 5000
 const tick_ms = 10
 const worker = 1
 
-data Model {
+data ReservingModel {
   plain: Generator<Reading>,
   span_ms: Int,
   confirmed: Id<Reading>? = none,
@@ -35,7 +36,7 @@ data Model {
 }
 
 // Takes the first mark that covers the next identifier, the span and the confirmed mark.
-fn Model.mark(self, unlimited: Generator<Reading>, clock_ms: Int) -> Id<Reading> {
+fn ReservingModel.mark(self, unlimited: Generator<Reading>, clock_ms: Int) -> Id<Reading> {
   (next, _) = unlimited.next(Moment.from_ms(clock_ms))
   ticks = 1 << @plain.layout.time_bits
   counters = 1 << @plain.layout.counter_bits
@@ -48,9 +49,20 @@ fn Model.mark(self, unlimited: Generator<Reading>, clock_ms: Int) -> Id<Reading>
   panic("the last tick covers everything")
 }
 
-data Sensor {
+// The model is restarted by this, and shares no helper with the worker that it checks.
+fn start_plain(layout: Layout, last: Id<Reading>?, max_lead: Lead?) -> Generator<Reading> {
+  match last {
+    some(id) => Generator.resume(layout, worker, id, max_lead)
+    none => Generator<Reading>.new(layout, worker, max_lead)
+  } catch _ {
+    panic("the worker's number fits, and the identifier is its own")
+  }
+}
+
+// Takes each step in both the worker and the model, and holds what the worker's user would.
+data Harness {
   generator: ReservingGenerator<Reading>,
-  model: Model,
+  model: ReservingModel,
   clock_ms: Int = epoch_ms,
   resume_point: Id<Reading>? = none,  // What the worker last issued or resumed from.
   saving: List<Id<Reading>> = [],
@@ -58,19 +70,14 @@ data Sensor {
   issued: List<Id<Reading>> = [],
 }
 
-fn Sensor.now(self) -> Moment { Moment.from_ms(@clock_ms) }
+fn Harness.now(self) -> Moment { Moment.from_ms(@clock_ms) }
 
-fn Sensor.expected_mark(self) -> Id<Reading> fails Refusal {
-  layout = @model.plain.layout
-  unlimited = match @resume_point {
-    some(last) => Generator.resume(layout, worker, last) catch _ { panic("it's the worker's own") }
-    none => Generator<Reading>.new(layout, worker) catch _ { panic("the worker's number fits") }
-  }
-
+fn Harness.expected_mark(self) -> Id<Reading> fails Refusal {
+  unlimited = start_plain(@model.plain.layout, @resume_point, max_lead: none)
   @model.mark(unlimited, @clock_ms)
 }
 
-fn Sensor.expected_outcome(edit self) -> Outcome {
+fn Harness.expected_outcome(edit self) -> Outcome {
   if @model.is_closed { return :closed }
   (id, plain) = @model.plain.next(@now()) catch refusal { return :refused(refusal) }
   if @model.confirmed is some(mark) and id <= mark {
@@ -81,7 +88,7 @@ fn Sensor.expected_outcome(edit self) -> Outcome {
   :unreserved(@expected_mark())
 }
 
-fn Sensor.issue(edit self) {
+fn Harness.issue(edit self) {
   before = @generator
   outcome = Outcome.issued(@generator.issue(@now())) catch failure {
     match failure {
@@ -108,7 +115,7 @@ fn Sensor.issue(edit self) {
   }
 }
 
-fn Sensor.ask(edit self) {
+fn Harness.ask(edit self) {
   mark = @generator.mark_to_save(@now()) catch refusal {
     expect @expected_mark() fails expected and refusal == expected
     return
@@ -118,7 +125,7 @@ fn Sensor.ask(edit self) {
   @saving.push(mark)
 }
 
-fn Sensor.finish_save(edit self, which: u8, is_confirmed: Bool) {
+fn Harness.finish_save(edit self, which: u8, is_confirmed: Bool) {
   if @saving.is_empty() { return }
   mark = @saving.remove(Int(which) % @saving.size)
   @saved.push(mark)
@@ -127,33 +134,28 @@ fn Sensor.finish_save(edit self, which: u8, is_confirmed: Bool) {
   @model.confirmed = max(mark, @model.confirmed else mark)
 }
 
-fn Sensor.close(edit self) -> Id<Reading>? {
+fn Harness.close(edit self) -> Id<Reading>? {
   closing_mark = @generator.close()
   expect closing_mark == @resume_point
   @model.is_closed = true
   closing_mark
 }
 
-fn Sensor.planned_restart(edit self) {
+fn Harness.planned_restart(edit self) {
   @saved.clear()
   if @close() is some(mark) { @saved.push(mark) }
   @restart()
 }
 
 // Saves that were under way may still finish afterward, as a database's can.
-fn Sensor.restart(edit self) {
+fn Harness.restart(edit self) {
   plain = @model.plain
   span = @model.span_ms * 1ms
   @model.confirmed = none
   @model.is_closed = false
   @resume_point = @saved.max()
-  if @resume_point is some(mark) {
-    @generator = ReservingGenerator.resume(plain.layout, worker, mark, span, plain.max_lead)
-    @model.plain = Generator.resume(plain.layout, worker, mark, plain.max_lead)
-  } else {
-    @generator = ReservingGenerator.new(plain.layout, worker, span, plain.max_lead)
-    @model.plain = Generator.new(plain.layout, worker, plain.max_lead)
-  }
+  @generator = start_reserving(plain.layout, worker, @resume_point, span, plain.max_lead)
+  @model.plain = start_plain(plain.layout, @resume_point, plain.max_lead)
 }
 
 test "a reserving worker follows the model, and never goes back after a crash" (
@@ -161,27 +163,27 @@ test "a reserving worker follows the model, and never goes back after a crash" (
   counter_bits: CounterBits,
   span_ms: Ms,
   lead_ms: Ms?,
-  steps: List<Step>,
+  steps: List<ReservingStep>,
 ) {
   layout = Layout.new(Moment.from_ms(epoch_ms), time_bits, 2, counter_bits, tick_ms * 1ms)
   max_lead = lead_ms.map(ms => Lead(ms * 1ms))
-  var sensor = Sensor {
+  var harness = Harness {
     generator: ReservingGenerator.new(layout, worker, span_ms * 1ms, max_lead),
-    model: Model { plain: Generator.new(layout, worker, max_lead), span_ms },
+    model: ReservingModel { plain: Generator.new(layout, worker, max_lead), span_ms },
   }
 
   for step in steps {
     match step {
-      :burst(count) => for _ in 0..count { sensor.issue() }
-      :move_clock(shift) => sensor.clock_ms += shift
-      :ask => sensor.ask()
-      :finish_save(which, is_confirmed) => sensor.finish_save(which, is_confirmed)
-      :crash => sensor.restart()
-      :close => _ = sensor.close()
-      :planned_restart => sensor.planned_restart()
+      :burst(count) => for _ in 0..count { harness.issue() }
+      :move_clock(shift) => harness.clock_ms += shift
+      :ask => harness.ask()
+      :finish_save(which, is_confirmed) => harness.finish_save(which, is_confirmed)
+      :crash => harness.restart()
+      :close => _ = harness.close()
+      :planned_restart => harness.planned_restart()
     }
 
-    expect sensor.generator.confirmed == sensor.model.confirmed
-    expect sensor.generator.is_closed == sensor.model.is_closed
+    expect harness.generator.confirmed == harness.model.confirmed
+    expect harness.generator.is_closed == harness.model.is_closed
   }
 }

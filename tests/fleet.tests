@@ -9,17 +9,17 @@ type Worker = Int where 0 <= it <= 3
 type Shift = Int where -25 <= it <= 25
 type LeadMs = Int where 0 <= it <= 25
 type Count = Int where 1 <= it <= 12
-type Step = burst(Worker, Count) | move_clock(Worker, Shift) | restart(Worker)
+type FleetStep = burst(Worker, Count) | move_clock(Worker, Shift) | restart(Worker)
 
 const epoch_ms = 5000
 const tick_ms = 10
 const workers = 4
 
 // The model keeps every identifier that a worker issued, as its tick and its counter.
-data Model { ticks: Int, counters: Int, lead_ms: LeadMs?, issued: List<(Int, Int)> = [] }
+data PlainModel { ticks: Int, counters: Int, lead_ms: LeadMs?, issued: List<(Int, Int)> = [] }
 
 // Takes the first free counter, from the later of the clock's tick and the last one that was used.
-fn Model.issue(edit self, clock_ms: Int) -> (Int, Int)? {
+fn PlainModel.issue(edit self, clock_ms: Int) -> (Int, Int)? {
   if @issued.is_empty() and clock_ms < epoch_ms { return none }
   for tick in 0..@ticks {
     has_ended = epoch_ms + (tick + 1) * tick_ms <= clock_ms
@@ -39,7 +39,12 @@ fn Model.issue(edit self, clock_ms: Int) -> (Int, Int)? {
   none
 }
 
-data Node { generator: Generator<Reading>, model: Model, clock_ms: Int, last: Id<Reading>? = none }
+data Node {
+  generator: Generator<Reading>,
+  model: PlainModel,
+  clock_ms: Int,
+  last: Id<Reading>? = none,
+}
 
 fn Node.issue(edit self) -> Id<Reading>? {
   before = @generator
@@ -60,10 +65,10 @@ test "a fleet follows the model, and never repeats an identifier" (
   time_bits: Bits,
   counter_bits: Bits,
   lead_ms: LeadMs?,
-  steps: List<Step>,
+  steps: List<FleetStep>,
 ) {
   layout = Layout.new(Moment.from_ms(epoch_ms), time_bits, 2, counter_bits, tick_ms * 1ms)
-  model = Model { ticks: 1 << time_bits, counters: 1 << counter_bits, lead_ms }
+  model = PlainModel { ticks: 1 << time_bits, counters: 1 << counter_bits, lead_ms }
   max_lead = lead_ms.map(ms => Lead(ms * 1ms))
   var nodes = List<Node>(), seen = Set<Id<Reading>>()
   for worker in 0..workers {

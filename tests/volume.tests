@@ -1,5 +1,6 @@
 // The usual layout at its real size, where a counter takes 4,096 identifiers to fill.
 import tickid { Generator, Id, Layout, Parts, ReservingGenerator }
+import ./helpers { start_reserving }
 
 type Order {}
 
@@ -57,11 +58,7 @@ test "a sensor that reserves an hour at a time saves 24 marks in a day" {
 test "a sensor that crashes every second doesn't build up a lead" {
   var saved = List<Id<Order>>(), issued = List<Id<Order>>()
   for second in 0..1000 {
-    var sensor = match saved.max() {
-      some(mark) => ReservingGenerator.resume(layout, worker: 7, last: mark, span: 60s)
-      none => ReservingGenerator<Order>.new(layout, worker: 7, span: 60s)
-    }
-
+    var sensor = start_reserving(layout, worker: 7, saved: saved.max(), span: 60s)
     now = epoch + second * 1s
     id = issue_saving(edit sensor, edit saved, now)
     expect layout.time_of(id) == if second == 0 { epoch } else { now + 59.001s }
