@@ -156,6 +156,8 @@ pub fn Generator.issue(edit self, now: Moment) -> Id<Kind> fails Refusal {
   id
 }
 
+// Returns this generator with no max_lead. A reserving worker works out its mark from this, so that
+// it can save one ahead of time even while the limit makes it wait.
 internal fn Generator.without_limit(self) -> Generator<Kind> {
   claim result.max_lead is none
   claim result.layout == @layout and result.worker == @worker and result.last == @last

@@ -52,14 +52,14 @@ NegativeSpan is Shown {
   fn text(self) -> Text { "a span has to be 0s or more, not {@span}" }
 }
 
-// Why a reserving worker couldn't issue an identifier. The first three are Refusal's cases, and
-// adding the others there would break the programs that match each of those.
+// Why a reserving worker couldn't issue an identifier. The first three are a plain worker's
+// refusals. A plain worker can't have the last two, since it has no marks and is never closed.
 pub type ReservingRefusal<Kind> =
   | before_epoch
   | out_of_time
   | too_far_ahead(retry_at: Moment)
   | unreserved(mark: Id<Kind>)  // Save this mark, confirm it, and try again.
-  | closed
+  | closed                      // It's being shut down, and will never issue again.
 
 ReservingRefusal<Kind> is Shown {
   fn text(self) -> Text {
@@ -169,6 +169,7 @@ pub fn ReservingGenerator.next(self, now: Moment) -> (Id<Kind>, ReservingGenerat
   if @is_closed { fail :closed }
   (id, plain) = @plain.next(now) catch refusal { fail same_refusal<Kind>(refusal) }
   if not @has_reserved(id) {
+    // This can't be refused, since asking fails only when there's no next identifier.
     mark = @mark_to_save(now) catch refusal { fail same_refusal<Kind>(refusal) }
     fail :unreserved(mark)
   }
